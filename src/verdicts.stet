@@ -1,0 +1,104 @@
+// Decides whether a chargeback was filed in time. Nothing here calls the acquirer.
+import time { Date }
+
+pub type TransactionId = Text where not it.is_empty(), "can't be blank"
+pub type ReasonCode = Text where not it.is_empty(), "can't be blank"
+pub data Chargeback { transaction_id: TransactionId, reason_code: ReasonCode, filing_date: Date }
+
+pub type WindowDays = Int where it >= 0
+pub type WindowStart = transaction | delivery
+pub data Rule { code: Text, window_days: WindowDays, runs_from: WindowStart }
+
+// What the acquirer has on one transaction. A date is none if the authorization or the delivery
+// record that would give it doesn't exist.
+pub data Records { transaction_id: Text, transaction_date: Date?, delivery_date: Date? }
+
+pub type Verdict = accepted | rejected(Lateness) | held(HoldReason)
+
+// `days` counts from `start` to the filing, and `deadline` is the last day that the window admits.
+pub data Lateness { runs_from: WindowStart, start: Date, days: Int, deadline: Date }
+
+pub type HoldReason =
+  | no_authorization
+  | no_delivery
+  | filed_before_transaction
+  | delivered_before_transaction
+
+// The spec's wording: a window of n days admits a filing on the start date plus n, and no later.
+spec fn is_in_time(filed: Date, start: Date, window_days: Int) -> Bool {
+  time.epoch_day(filed) <= time.epoch_day(start) + window_days
+}
+
+pub fn judge(chargeback: Chargeback, rule: Rule, records: Records) -> Verdict {
+  proved require rule.code == chargeback.reason_code
+  proved require records.transaction_id == chargeback.transaction_id
+  claim never panics
+
+  // **Missing records.** A chargeback with no delivery or no authorization record is held.
+  claim if records.delivery_date is none or records.transaction_date is none { result is :held(_) }
+
+  // **The window.** Unless its dates are out of order, a chargeback is accepted if it's in time,
+  // and rejected otherwise.
+  claim if records.transaction_date is some(bought) and records.delivery_date is some(delivered) {
+    if bought <= chargeback.filing_date {
+      match rule.runs_from {
+        :transaction => if is_in_time(chargeback.filing_date, bought, rule.window_days) {
+          result is :accepted
+        } else {
+          result is :rejected(late) and late.start == bought
+        }
+        :delivery => if is_in_time(chargeback.filing_date, delivered, rule.window_days) {
+          result is :accepted
+        } else if bought <= delivered
+            or not is_in_time(chargeback.filing_date, bought, rule.window_days) {
+          result is :rejected(late) and late.start == delivered
+        } else {
+          result is :held(_)
+        }
+      }
+    } else {
+      result is :held(_)
+    }
+  }
+
+  // **The figures.** A rejection has the right day count and deadline.
+  claim if result is :rejected(late) {
+    late.runs_from == rule.runs_from
+      and late.days == time.epoch_day(chargeback.filing_date) - time.epoch_day(late.start)
+      and time.epoch_day(late.deadline) == time.epoch_day(late.start) + rule.window_days
+  }
+
+  // **No harm to a cardholder.** Whatever the delivery record says, nobody is turned away until a
+  // whole window has passed since they were charged, or with a deadline that they met.
+  claim if result is :rejected(late) {
+    late.deadline < chargeback.filing_date
+      and records.transaction_date is some(bought)
+      and time.days_between(bought, chargeback.filing_date) > rule.window_days
+  }
+
+  // **No harm to a merchant.** Nothing is accepted once a whole window has passed since both the
+  // sale and the delivery.
+  claim if result is :accepted {
+    [records.transaction_date, records.delivery_date].any(
+      known => known is some(date)
+        and time.days_between(date, chargeback.filing_date) <= rule.window_days
+    )
+  }
+
+  bought = records.transaction_date else return :held(:no_authorization)
+  delivered = records.delivery_date else return :held(:no_delivery)
+  days_since_sale = time.days_between(bought, chargeback.filing_date)
+  if days_since_sale < 0 { return :held(:filed_before_transaction) }
+
+  start = match rule.runs_from {
+    :transaction => bought
+    :delivery => delivered
+  }
+
+  days = time.days_between(start, chargeback.filing_date)
+  if days <= rule.window_days { return :accepted }
+  if days_since_sale <= rule.window_days { return :held(:delivered_before_transaction) }
+
+  deadline = start.plus_days(rule.window_days) else panic("the deadline is before the filing date")
+  :rejected(Lateness { runs_from: rule.runs_from, start, days, deadline })
+}
