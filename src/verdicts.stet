@@ -1,9 +1,11 @@
 // Decides whether a chargeback was filed in time. Nothing here calls the acquirer.
+import csv
 import time { Date }
 
 pub type TransactionId = Text where not it.is_empty(), "can't be blank"
 pub type ReasonCode = Text where not it.is_empty(), "can't be blank"
 pub data Chargeback { transaction_id: TransactionId, reason_code: ReasonCode, filing_date: Date }
+pub Chargeback is csv.Csv
 
 pub type WindowDays = Int where it >= 0
 pub type WindowStart = transaction | delivery

@@ -1,0 +1,35 @@
+const header = "transaction_id,reason_code,filing_date\n"
+
+fn summary(text: Str) -> Text {
+  chargebacks = parse(text) catch e { return "{e}" }
+  chargebacks.map(row => "{row.transaction_id}|{row.reason_code}|{row.filing_date}").join(" ")
+}
+
+test "rows are read in order, with their repeats" {
+  expect summary(header) == ""
+  expect summary("{header}007,13.10,2026-03-01\n\"a,b\",4855,2026-02-28\n007,13.10,2026-03-01")
+    == "007|13.10|2026-03-01 a,b|4855|2026-02-28 007|13.10|2026-03-01"
+}
+
+test "a spreadsheet's export is read, whatever its other columns and their order" {
+  sheet =
+    "\u{feff}filing_date,amount, reason_code,transaction_id\r\n2026-03-01,9.50, 13.1 ,t1\r\n,,,\r\n"
+  expect summary(sheet) == "t1|13.1|2026-03-01"
+}
+
+test "an invalid row is refused, with its line and column" {
+  expect summary("{header}t1,13.1,2026-03-01\nt2,13.1,2026-02-30\n")
+    == "filing_date: must be a date, such as 2026-01-02, on line 3"
+  expect summary("{header} ,13.1,2026-03-01\n") == "transaction_id: can't be blank, on line 2"
+  expect summary("{header}t1,,2026-03-01\n") == "reason_code: can't be blank, on line 2"
+  expect summary("{header}t1,13.1\n")
+    == "a row has a different number of cells than the header, on line 2"
+}
+
+test "a date whose day and month could be swapped is refused" {
+  expect parse("{header}t1,13.1,03/04/2026\n") fails csv.RecordError { line: 2, .. }
+}
+
+test "a batch needs its header" {
+  expect parse(each("", "t1,13.1,2026-03-01\n")) fails csv.RecordError { .. }
+}
