@@ -1,5 +1,6 @@
 // Decides whether a chargeback was filed in time. Nothing here calls the acquirer.
 import csv
+import json { Json }
 import time { Date }
 
 pub type TransactionId = Text where not it.is_empty(), "can't be blank"
@@ -10,6 +11,7 @@ pub Chargeback is csv.Csv
 pub type WindowDays = Int where it >= 0
 pub type WindowStart = transaction | delivery
 pub data Rule { code: Text, window_days: WindowDays, runs_from: WindowStart }
+pub Rule is Json
 
 // What the acquirer has on one transaction. A date is none if the authorization or the delivery
 // record that would give it doesn't exist.

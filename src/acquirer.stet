@@ -1,0 +1,73 @@
+// The acquirer's server, which has the rule for each reason code and the records of each
+// transaction.
+import json { Json }
+import tasks
+import time { Date }
+import web
+import ./verdicts { Records, Rule }
+
+pub type Acquirer { api: web.Client }
+
+// `:no_answer` concerns one lookup, and says what went wrong. After `:unauthorized`, no other
+// lookup would work either.
+pub type LookupFailure = no_answer(Text) | unauthorized
+
+data Authorization is Json { transaction_id: Text, transaction_date: Date }
+data Delivery is Json { transaction_id: Text, delivery_date: Date }
+
+// Every request only reads, so one that fails can simply be made again.
+pub fn at(url: Url, auth: web.Auth? = none) -> Acquirer {
+  retry = web.Retry { max_attempts: 3, statuses: [429, 500, 502, 503, 504] }
+  Acquirer { api: web.Client { site: web.site(url), auth, retry } }
+}
+
+// Returns none if the acquirer has no rule for this code.
+pub fn Acquirer.rule(self, code: Str) -> Rule? {
+  claim if succeeds {
+    if result is some(rule) { rule.code == code }
+  }
+
+  rule = try @fetch<Rule>("rule", "/reason-codes/{code}")
+  if rule.code != code {
+    fail LookupFailure.no_answer("the rule is for another reason code")
+  }
+
+  rule
+}
+
+pub fn Acquirer.records(self, id: Str) -> Records {
+  claim if succeeds { result.transaction_id == id }
+
+  (transaction_date, delivery_date) =
+    tasks.all(() => @transaction_date(id), () => @delivery_date(id))
+  Records { transaction_id: id, transaction_date, delivery_date }
+}
+
+// Each record names its transaction. That's checked, because a server or a proxy may take two
+// different ids for the same one, as by ignoring their case or their leading zeros.
+fn Acquirer.transaction_date(self, id: Str) -> Date? {
+  record = try @fetch<Authorization>("authorization record", "/transactions/{id}/authorization")
+  if record.transaction_id != id {
+    fail LookupFailure.no_answer("the authorization record is for another transaction")
+  }
+
+  record.transaction_date
+}
+
+fn Acquirer.delivery_date(self, id: Str) -> Date? {
+  record = try @fetch<Delivery>("delivery record", "/transactions/{id}/delivery")
+  if record.transaction_id != id {
+    fail LookupFailure.no_answer("the delivery record is for another transaction")
+  }
+
+  record.delivery_date
+}
+
+// Only a 404 means that there's no such thing. `subject` names it in a failure's message.
+fn Acquirer.fetch<T: Json + Owned>(self, subject: Str, path: Url) -> T? {
+  @api.get_json<T>(path) catch e {
+    if e.source is :peer and e.code == "404" { return none }
+    if e.source is :peer and e.code == "401" { fail LookupFailure.unauthorized }
+    fail LookupFailure.no_answer("can't get the {subject}: {e.operator_message()}")
+  }
+}

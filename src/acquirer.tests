@@ -1,0 +1,125 @@
+import client
+import fake_net
+import test_peers { Step }
+import ./fake_acquirer { healthy_reply, reply, serve }
+
+with fake_net, Http = client.new_pool(quiet: true)
+
+fn connect() -> Acquirer {
+  at(fake_acquirer.url) catch e { panic("the test's URL is valid: {e}") }
+}
+
+fn failure_text(failure: LookupFailure) -> Text {
+  match failure {
+    :no_answer(message) => message
+    :unauthorized => "unauthorized"
+  }
+}
+
+fn look_up_rule(code: Str) -> Text {
+  found = connect().rule(code) catch e { return failure_text(e) }
+  if found is some(rule) { "{rule.window_days} days from {rule.runs_from.name}" } else { "no rule" }
+}
+
+fn look_up_records(id: Str) -> Text {
+  records = connect().records(id) catch e { return failure_text(e) }
+  [records.transaction_date, records.delivery_date]
+    .map(known => if known is some(date) { "{date}" } else { "none" })
+    .join(" ")
+}
+
+test "a rule is fetched by its code" {
+  expect serve(healthy_reply, () => look_up_rule("13.1")).result == "30 days from delivery"
+  expect serve(healthy_reply, () => look_up_rule("10.4")).result == "60 days from transaction"
+  expect serve(healthy_reply, () => look_up_rule("99")).result == "no rule"
+}
+
+test "a transaction's records are fetched by its id" {
+  expect serve(healthy_reply, () => look_up_records("t1")).result == "2026-01-01 2026-01-10"
+  expect serve(healthy_reply, () => look_up_records("undelivered")).result == "2026-01-01 none"
+  expect serve(healthy_reply, () => look_up_records("t9")).result == "none none"
+}
+
+test "an answer about something else is refused" {
+  expect serve(_ => healthy_reply("/reason-codes/10.4"), () => look_up_rule("13.1")).result
+    == "the rule is for another reason code"
+
+  record = each("authorization", "delivery")
+  mixed_up = serve(
+    path => healthy_reply(path.replace("t1/{record}", "t2/{record}")),
+    () => look_up_records("t1"),
+  )
+  expect mixed_up.result == "the {record} record is for another transaction"
+}
+
+test "an id can't reach another path" {
+  escaped = serve(healthy_reply, () => look_up_records("t1/delivery?"))
+  expect escaped.result == "none none"
+  expect escaped.requests.all(
+    request => request.path.starts_with("/transactions/t1%2Fdelivery%3F/")
+  )
+
+  dotted = serve(healthy_reply, () => look_up_records(each("..", "x/../t1")))
+  expect dotted.result.starts_with("can't get the ") and dotted.requests.is_empty()
+}
+
+test "a rule that makes no sense is refused" {
+  body = each(
+    `{"code":"13.1","window_days":-1,"runs_from":"delivery"}`,
+    `{"code":"13.1","window_days":30,"runs_from":"settlement"}`,
+    `{"code":"13.1","window_days":30}`,
+    "<html>",
+  )
+  expect serve(_ => reply(200, body), () => look_up_rule("13.1")).result
+    .starts_with("can't get the rule: ")
+}
+
+table Fault    | attempts: Int {
+  server_error | 3
+  reset        | 3
+  silence      | 3
+  cut_short    | 3
+  forbidden    | 1
+  bad_date     | 1
+}
+
+fn Fault.steps(self) -> List<Step> {
+  match self {
+    :server_error => reply(500)
+    :reset => [Step { action: :reset }]
+    :silence => []
+    :cut_short => [
+      test_peers.send(1, "HTTP/1.1 200 OK\r\ncontent-length: 99\r\n\r\n\{"),
+      Step { action: :close },
+    ]
+    :forbidden => reply(403)
+    :bad_date => reply(200, `{"transaction_id":"t1","delivery_date":"2026-02-30"}`)
+  }
+}
+
+test "a failed lookup isn't taken for a missing record" {
+  fault = each(Fault.all)
+  exchange = serve(
+    path => if path.ends_with("/delivery") { fault.steps() } else { healthy_reply(path) },
+    () => look_up_records("t1"),
+  )
+  expect exchange.result.starts_with("can't get the delivery record: ")
+  expect exchange.requests.count(request => request.path.ends_with("/delivery")) == fault.attempts
+}
+
+test "a lookup gets past a fault that doesn't last" {
+  fault = each(Fault.server_error, :reset, :silence, :cut_short)
+  var attempts = 0
+  exchange = serve(
+    path => {
+      attempts += 1
+      if attempts < 3 { fault.steps() } else { healthy_reply(path) }
+    },
+    () => look_up_rule("13.1"),
+  )
+  expect exchange.result == "30 days from delivery"
+}
+
+test "a refused token is told apart from other failures" {
+  expect serve(_ => reply(401), () => look_up_rule("13.1")).result == "unauthorized"
+}

@@ -1,0 +1,61 @@
+// The acquirer's server as tests see it: what it has, and a scripted peer that serves it.
+import test_peers { Step, with_peers }
+
+pub const url: Url = "http://acquirer:80"
+
+// Each transaction's id, its date, and its delivery date, which is empty if it has no such record.
+const transactions: List<(Text, Text, Text)> = [
+  ("t1", "2026-01-01", "2026-01-10"),
+  ("t2", "2026-02-01", "2026-03-15"),
+  ("undelivered", "2026-01-01", ""),
+]
+
+// Returns the body that a healthy server sends for this path, or none for a 404.
+pub fn body_at(path: Str) -> Text? {
+  if path == "/reason-codes/10.4" {
+    return `{"code":"10.4","window_days":60,"runs_from":"transaction"}`
+  }
+
+  if path == "/reason-codes/13.1" {
+    return `{"code":"13.1","window_days":30,"runs_from":"delivery"}`
+  }
+
+  for (id, bought, delivered) in transactions {
+    if path == "/transactions/{id}/authorization" {
+      return "\{\"transaction_id\":\"{id}\",\"transaction_date\":\"{bought}\",\"amount\":950\}"
+    }
+
+    if path == "/transactions/{id}/delivery" and not delivered.is_empty() {
+      return "\{\"transaction_id\":\"{id}\",\"delivery_date\":\"{delivered}\"\}"
+    }
+  }
+
+  none
+}
+
+pub fn reply(status: Int, body: Str = "") -> List<Step> {
+  test_peers.response_steps(1, status, body)
+}
+
+pub fn healthy_reply(path: Str) -> List<Step> {
+  if body_at(path) is some(body) { reply(200, body) } else { reply(404) }
+}
+
+pub data Request { at_ms: Int, path: Text }
+pub data Exchange<R> { result: R, requests: List<Request> }
+
+// Runs `program` beside a server that answers each request's path with the steps from `script`.
+pub fn serve<R: Owned>(
+  script: fn(Str) -> List<Step>,
+  program: concurrent fn() -> R,
+) -> Exchange<R> {
+  var requests = List<Request>()
+  outcome = with_peers(1h, [test_peers.Server { port: 80 }], [], (event, received) => {
+    message = test_peers.read_http_message(edit received) else return []
+    path = message.split(' ').get(1) else panic("a request has a path")
+    requests.push(Request { at_ms: event.at_ms, path })
+    script(path)
+  }, program)
+
+  Exchange { result: take outcome.result else panic("the program ends within an hour"), requests }
+}
