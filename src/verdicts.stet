@@ -23,6 +23,8 @@ pub type Verdict = accepted | rejected(Lateness) | held(HoldReason)
 pub data Lateness { runs_from: WindowStart, start: Date, days: Int, deadline: Date }
 
 pub type HoldReason =
+  | unknown_reason_code
+  | lookup_failed(Text)
   | no_authorization
   | no_delivery
   | filed_before_transaction

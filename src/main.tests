@@ -1,0 +1,150 @@
+// These tests run the real main against a fake acquirer, on a simulated network and clock.
+import server/scenarios {
+  Behavior, CommandResult, FakeResponse, PeerRequest, Peers, peer_address, run_command, set_peer,
+  set_peer_behavior, start_command, write_file,
+}
+import ./fake_acquirer
+
+with scenarios
+
+shared type Server { requests: List<PeerRequest> = [] }
+
+Server is Peers {
+  fn respond(edit self, request: PeerRequest) -> FakeResponse {
+    @requests.push(request)
+    path = "/" + request.route[1..].join("/")
+    body = fake_acquirer.body_at(path) else return FakeResponse { status: 404 }
+    FakeResponse { body }
+  }
+}
+
+with Peers = Server {}
+
+fn with_tool(scene: fn()) {
+  variables: [Str] = ["ACQUIRER_URL={peer_address("acquirer")}"]
+  scenarios.run(main, autostart: false, settings: variables, scene)
+}
+
+const batch_header = "transaction_id,reason_code,filing_date\n"
+const report_header = "transaction_id,reason_code,filing_date,decision,days,deadline,reason\n"
+
+fn screen(rows: Str, arguments: Str = "") -> CommandResult {
+  run_command(arguments, input: "{batch_header}{rows}")
+}
+
+fn refusal(message: Str) -> CommandResult {
+  CommandResult { exit_code: 2, stderr: "screen-chargebacks: {message}\n" }
+}
+
+const sample_report = """
+  t1,10.4,2026-03-02,accepted,,,
+  t1,10.4,2026-03-03,rejected,61,2026-03-02,late from the transaction on 2026-01-01
+  t2,13.1,2026-04-14,accepted,,,
+  t2,13.1,2026-04-15,rejected,31,2026-04-14,late from the delivery on 2026-03-15
+  undelivered,13.1,2026-12-01,held,,,no delivery record
+  undelivered,10.4,2026-12-01,held,,,no delivery record
+  t9,10.4,2026-03-02,held,,,no authorization record
+  t1,99,2026-03-02,held,,,no rule for this reason code
+  t2,10.4,2026-01-31,held,,,filed before the transaction date
+  """
+
+// Each row of a report begins with its row of the batch.
+fn sample_rows() -> Text {
+  sample_report.lines().map(row => row.split(',').list()[..3].join(",")).join("\n")
+}
+
+test "each chargeback is listed with its decision, from a file or from standard input" {
+  with_tool(() => {
+    expected = CommandResult { stdout: "{report_header}{sample_report}\n" }
+    write_file("batch.csv", "{batch_header}{sample_rows()}")
+    expect screen("", "batch.csv") == expected
+    expect screen(sample_rows(), each("", "-")) == expected
+    expect screen("") == CommandResult { stdout: report_header }
+  })
+}
+
+test "a spreadsheet won't run an id as a formula" {
+  with_tool(() => {
+    expect screen("=1+1,10.4,2026-03-02").stdout.contains("'=1+1")
+  })
+}
+
+test "a failed lookup holds its chargeback, and the rest are screened" {
+  with_tool(() => {
+    set_peer_behavior("acquirer", Behavior {
+      path: "/transactions/t1/delivery",
+      response: :status(503),
+    })
+
+    run = screen("t1,13.1,2026-12-01\nt2,13.1,2026-04-14")
+    expect run == CommandResult {
+      exit_code: 1,
+      stdout: report_header
+        + "t1,13.1,2026-12-01,held,,,can't get the delivery record: the peer responded with 503\n"
+        + "t2,13.1,2026-04-14,accepted,,,\n",
+      stderr: "screen-chargebacks: 1 of 2 held because a lookup failed\n",
+    }
+  })
+}
+
+test "whatever fails, each chargeback gets its right decision or is held" {
+  with_tool(() => {
+    set_peer("acquirer", :flaky(30))
+    run = simulate(() => screen(sample_rows()))
+    lines = run.stdout.lines()
+    rows = lines.last_items(max(lines.size - 1, 0))
+    for i, row in rows {
+      expect row == sample_report.lines()[i]
+        or (row.starts_with("{sample_rows().lines()[i]},held,,,")
+          and row.contains("can't get the "))
+    }
+
+    // The simulation can also end the program by a signal, which leaves only the rows above, or
+    // fail standard input or output, which has to be reported.
+    if run.exit_code is 137 | 143 { return }
+    if run.stderr.contains(`"standard input"`) {
+      expect run.exit_code == 2 and run.stdout == ""
+    } else if run.stderr.contains(`the report is incomplete: "standard output"`) {
+      expect run.exit_code == 3
+    } else {
+      expect rows.size == sample_report.lines().size
+      expect run.exit_code == if run.stdout.contains("can't get the ") { 1 } else { 0 }
+    }
+  })
+}
+
+test "the token is sent, and the run stops if it's refused" {
+  with_tool(() => {
+    expect screen("t1,10.4,2026-03-02", "ACQUIRER_TOKEN=placeholder").exit_code == 0
+    expect Peers.requests.map(request => request.header("authorization") else "none")
+      == List.filled(3, "Bearer placeholder")
+
+    set_peer("acquirer", :status(401))
+    expect screen(sample_rows()) == CommandResult {
+      exit_code: 3,
+      stdout: report_header,
+      stderr: "screen-chargebacks: the report is incomplete: the acquirer needs a valid ACQUIRER_TOKEN\n",
+    }
+  })
+}
+
+test "nothing is screened if the batch or a setting is wrong" {
+  with_tool(() => {
+    expect screen("t1,10.4,2026-03-02\nt2,10.4,soon")
+      == refusal("the batch is invalid: filing_date: must be a date, such as 2026-01-02, on line 3")
+    write_file("binary", [u8(0xff)])
+    expect screen("", "binary") == refusal("the batch isn't UTF-8")
+    expect screen("", "missing.csv") == refusal(`"missing.csv": no such file or folder`)
+    expect screen("", "ACQUIRER_URL=") == refusal("ACQUIRER_URL isn't set")
+    expect Peers.requests.is_empty()
+  })
+}
+
+test "the run stops if nobody reads the report" {
+  with_tool(() => {
+    write_file("batch.csv", "{batch_header}{sample_rows()}")
+    process = start_command("batch.csv")
+    process.close_output()
+    expect process.wait_for_exit(1m) == 3 and Peers.requests.is_empty()
+  })
+}

@@ -1,0 +1,45 @@
+// The report, which is CSV with a row for each chargeback.
+import csv
+import ./verdicts { Chargeback, HoldReason, Verdict }
+
+pub fn header() -> Text {
+  line(["transaction_id", "reason_code", "filing_date", "decision", "days", "deadline", "reason"])
+}
+
+pub fn row(chargeback: Chargeback, verdict: Verdict) -> Text {
+  filed: List<Text> = [
+    chargeback.transaction_id,
+    chargeback.reason_code,
+    "{chargeback.filing_date}",
+  ]
+  decided: List<Text> = match verdict {
+    :accepted => ["accepted", "", "", ""]
+    :rejected(late) => [
+      "rejected",
+      "{late.days}",
+      "{late.deadline}",
+      "late from the {late.runs_from.name} on {late.start}",
+    ]
+    :held(reason) => ["held", "", "", explain(reason)]
+  }
+
+  line(filed + decided)
+}
+
+fn explain(reason: HoldReason) -> Text {
+  match reason {
+    :unknown_reason_code => "no rule for this reason code"
+    :lookup_failed(message) => message
+    :no_authorization => "no authorization record"
+    :no_delivery => "no delivery record"
+    :filed_before_transaction => "filed before the transaction date"
+    :delivered_before_transaction => "delivery is dated before the transaction"
+  }
+}
+
+// Ids and codes come from outside, and a spreadsheet mustn't run one as a formula.
+fn line(cells: [Text]) -> Text {
+  var writer = csv.Writer.for_people(',', line_ending: :lf)
+  writer.write_row(cells)
+  writer.take_text()
+}
