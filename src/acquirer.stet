@@ -1,12 +1,29 @@
 // The acquirer's server, which has the rule for each reason code and the records of each
 // transaction.
 import json { Json }
+import rate_limit
 import tasks
 import time { Date }
 import web
 import ./verdicts { Records, Rule }
 
 pub type Acquirer { api: web.Client }
+
+// The acquirer allows this many requests in any period of this length.
+pub data Rate { requests: RequestCount, period: Period }
+pub type RequestCount = Int where it >= 1
+pub type Period = Duration where 0s < it <= 31_622_400s, "must be over 0s and at most a year"
+
+// Returns the least time to leave between one request and the next.
+fn Rate.gap(self) -> Period {
+  // **The pace.** One request more than the rate allows doesn't fit in a period.
+  claim result.micros() * @requests >= @period.micros()
+
+  // No shorter gap would do.
+  claim (result.micros() - 1) * @requests < @period.micros()
+
+  @period.micros().ceil_div(@requests) * 1us
+}
 
 // `:no_answer` concerns one lookup, and says what went wrong. After `:unauthorized`, no other
 // lookup would work either.
@@ -15,10 +32,16 @@ pub type LookupFailure = no_answer(Text) | unauthorized
 data Authorization is Json { transaction_id: Text, transaction_date: Date }
 data Delivery is Json { transaction_id: Text, delivery_date: Date }
 
-// Every request only reads, so one that fails can simply be made again.
-pub fn at(url: Url, auth: web.Auth? = none) -> Acquirer {
+// Each run has its own count of requests, so runs that follow each other could add up to more than
+// the rate. To prevent that, requests are evenly spaced, and this waits out one gap before the
+// first.
+pub fn at(url: Url, rate: Rate, auth: web.Auth? = none) -> Acquirer {
+  max_rate = rate_limit.WindowLimit { n: 1, per: rate.gap() }
+  _ = tasks.sleep(max_rate.per)
+
+  // Every request only reads, so one that fails can be made again. Retries count toward the rate.
   retry = web.Retry { max_attempts: 3, statuses: [429, 500, 502, 503, 504] }
-  Acquirer { api: web.Client { site: web.site(url), auth, retry } }
+  Acquirer { api: web.Client { site: web.site(url), auth, retry, max_rate } }
 }
 
 // Returns none if the acquirer has no rule for this code.

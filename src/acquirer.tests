@@ -5,8 +5,10 @@ import ./fake_acquirer { healthy_reply, reply, serve }
 
 with fake_net, Http = client.new_pool(quiet: true)
 
+const ten_a_second = Rate { requests: 10, period: 1s }
+
 fn connect() -> Acquirer {
-  at(fake_acquirer.url) catch e { panic("the test's URL is valid: {e}") }
+  at(fake_acquirer.url, ten_a_second) catch e { panic("the test's URL is valid: {e}") }
 }
 
 fn failure_text(failure: LookupFailure) -> Text {
@@ -122,4 +124,32 @@ test "a lookup gets past a fault that doesn't last" {
 
 test "a refused token is told apart from other failures" {
   expect serve(_ => reply(401), () => look_up_rule("13.1")).result == "unauthorized"
+}
+
+test "tasks that ask at once stay under the rate, with their retries" {
+  var attempts = 0
+  exchange = serve(
+    path => {
+      attempts += 1
+      if attempts % 5 == 0 { reply(500) } else { healthy_reply(path) }
+    },
+    () => tasks.map_index(15, _ => look_up_records("t1")),
+  )
+  times = exchange.requests.map(request => request.at_ms)
+  expect exchange.result == List.filled(15, "2026-01-01 2026-01-10") and times.size == 37
+  for i in 10..times.size { expect 1000 < times[i] - times[i - 10] <= 1200 }
+}
+
+test "a server that asks for a wait gets no requests until it's over" {
+  busy = "HTTP/1.1 429 Too Many Requests\r\nretry-after: 30\r\ncontent-length: 0\r\n\r\n"
+  var attempts = 0
+  exchange = serve(
+    path => {
+      attempts += 1
+      if attempts == 1 { [test_peers.send(1, busy)] } else { healthy_reply(path) }
+    },
+    () => look_up_records("t1"),
+  )
+  expect exchange.result == "2026-01-01 2026-01-10"
+  expect exchange.requests[1].at_ms - exchange.requests[0].at_ms >= 30_000
 }

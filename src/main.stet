@@ -1,4 +1,4 @@
-// screen-chargebacks [FILE]
+// screen-chargebacks --rate N [--per TIME] [FILE]
 //
 // Screens a batch of chargebacks against the acquirer's records, and prints a decision for each.
 // ACQUIRER_URL says where the acquirer's server is, and ACQUIRER_TOKEN is its token, if it needs
@@ -18,7 +18,9 @@ import ./verdicts { Chargeback }
 // Rejects chargebacks that were filed too late. Set ACQUIRER_URL to the acquirer's server, and
 // ACQUIRER_TOKEN to its token if it needs one.
 data Options {
-  file: cli.FileOrDash?,  // the batch, as CSV (default: standard input)
+  file: cli.FileOrDash?,        // the batch, as CSV (default: standard input)
+  rate: acquirer.RequestCount,  // the acquirer's stated rate: N requests in each period
+  per: acquirer.Period = 1s,    // the length of that period, such as 1s or 1m
 }
 
 Options is cli.Cli { file as "FILE" }
@@ -26,7 +28,7 @@ Options is cli.Cli { file as "FILE" }
 // The ways that a run can fail. Each one holds the message for the user.
 type Failure = lookups_failed(Text) | not_started(Text) | stopped(Text)
 
-fn connect() -> Acquirer {
+fn connect(rate: acquirer.Rate) -> Acquirer {
   url = settings.url("ACQUIRER_URL") else fail error.other("ACQUIRER_URL isn't set")
   auth = if settings.has("ACQUIRER_TOKEN") {
     some(web.bearer_from_env("ACQUIRER_TOKEN", url))
@@ -34,7 +36,7 @@ fn connect() -> Acquirer {
     none
   }
 
-  acquirer.at(url, auth)
+  acquirer.at(url, rate, auth)
 }
 
 fn read_batch(file: cli.FileOrDash?) -> List<Chargeback> {
@@ -49,8 +51,9 @@ fn print(text: Str) {
 }
 
 fn run(options: Options) {
-  server = connect() catch e { fail Failure.not_started("{e}") }
   chargebacks = read_batch(options.file)
+  rate = acquirer.Rate { requests: options.rate, period: options.per }
+  server = connect(rate) catch e { fail Failure.not_started("{e}") }
   var screening = Screener.new(server), unanswered = 0
 
   // A large batch takes a while at the acquirer's rate, so each row is printed once it's decided.

@@ -29,7 +29,7 @@ const batch_header = "transaction_id,reason_code,filing_date\n"
 const report_header = "transaction_id,reason_code,filing_date,decision,days,deadline,reason\n"
 
 fn screen(rows: Str, arguments: Str = "") -> CommandResult {
-  run_command(arguments, input: "{batch_header}{rows}")
+  run_command("{arguments} --rate 100", input: "{batch_header}{rows}")
 }
 
 fn refusal(message: Str) -> CommandResult {
@@ -143,8 +143,29 @@ test "nothing is screened if the batch or a setting is wrong" {
 test "the run stops if nobody reads the report" {
   with_tool(() => {
     write_file("batch.csv", "{batch_header}{sample_rows()}")
-    process = start_command("batch.csv")
+    process = start_command("--rate 100 batch.csv")
     process.close_output()
     expect process.wait_for_exit(1m) == 3 and Peers.requests.is_empty()
+  })
+}
+
+test "runs that follow each other stay under the rate together" {
+  with_tool(() => {
+    for _ in 0..4 {
+      run = run_command("--rate 4 --per 1m", input: "{batch_header}t1,10.4,2026-03-02")
+      expect run.exit_code == 0
+    }
+
+    times = Peers.requests.map(request => request.at)
+    expect times.size == 12
+    for i in 4..times.size { expect 1m < times[i] - times[i - 4] < 70s }
+  })
+}
+
+test "the rate has to be given, and to allow a request" {
+  with_tool(() => {
+    arguments = each("", "--rate 0", "--rate 5 --per 0s")
+    run = run_command(arguments, input: "{batch_header}t1,10.4,2026-03-02")
+    expect run.exit_code == 2 and Peers.requests.is_empty()
   })
 }
