@@ -1,4 +1,4 @@
-// screen-chargebacks --rate N [--per TIME] [FILE]
+// screen-chargebacks --rate N [--per TIME] [--cache-size SIZE] [FILE]
 //
 // Screens a batch of chargebacks against the acquirer's records, and prints a decision for each.
 // ACQUIRER_URL says where the acquirer's server is, and ACQUIRER_TOKEN is its token, if it needs
@@ -21,6 +21,7 @@ data Options {
   file: cli.FileOrDash?,        // the batch, as CSV (default: standard input)
   rate: acquirer.RequestCount,  // the acquirer's stated rate: N requests in each period
   per: acquirer.Period = 1s,    // the length of that period, such as 1s or 1m
+  cache_size: Text = "16M",     // the memory limit for rules and records that are kept for reuse
 }
 
 Options is cli.Cli { file as "FILE" }
@@ -39,6 +40,8 @@ fn connect(rate: acquirer.Rate) -> Acquirer {
   acquirer.at(url, rate, auth)
 }
 
+fn parse_size(text: Str) -> Size? { Size.of(try settings.SizeBase.binary.parse_size(text)) }
+
 fn read_batch(file: cli.FileOrDash?) -> List<Chargeback> {
   path = if file is some(named) { named.path() } else { none }
   bytes = io.reader_or_stdin(path).read_all() catch e { fail Failure.not_started("{e}") }
@@ -51,10 +54,12 @@ fn print(text: Str) {
 }
 
 fn run(options: Options) {
+  cache_bytes = parse_size(options.cache_size)
+    else fail Failure.not_started("--cache-size must be a size, such as 512K or 16M")
   chargebacks = read_batch(options.file)
   rate = acquirer.Rate { requests: options.rate, period: options.per }
   server = connect(rate) catch e { fail Failure.not_started("{e}") }
-  var screening = Screener.new(server), unanswered = 0
+  var screening = Screener.new(server, chargebacks, cache_bytes), unanswered = 0
 
   // A large batch takes a while at the acquirer's rate, so each row is printed once it's decided.
   print(report.header())

@@ -136,6 +136,8 @@ test "nothing is screened if the batch or a setting is wrong" {
     expect screen("", "binary") == refusal("the batch isn't UTF-8")
     expect screen("", "missing.csv") == refusal(`"missing.csv": no such file or folder`)
     expect screen("", "ACQUIRER_URL=") == refusal("ACQUIRER_URL isn't set")
+    expect screen("", "--cache-size lots")
+      == refusal("--cache-size must be a size, such as 512K or 16M")
     expect Peers.requests.is_empty()
   })
 }
@@ -167,5 +169,14 @@ test "the rate has to be given, and to allow a request" {
     arguments = each("", "--rate 0", "--rate 5 --per 0s")
     run = run_command(arguments, input: "{batch_header}t1,10.4,2026-03-02")
     expect run.exit_code == 2 and Peers.requests.is_empty()
+  })
+}
+
+test "the cache saves requests, and changes no decision" {
+  with_tool(() => {
+    (size, requests) = each(("16M", 3 + 4 * 2), ("0", 9 + 8 * 2))
+    run = screen(sample_rows(), "--cache-size {size}")
+    expect run == CommandResult { stdout: "{report_header}{sample_report}\n" }
+    expect Peers.requests.size == requests
   })
 }
