@@ -153,3 +153,18 @@ test "a server that asks for a wait gets no requests until it's over" {
   expect exchange.result == "2026-01-01 2026-01-10"
   expect exchange.requests[1].at_ms - exchange.requests[0].at_ms >= 30_000
 }
+
+test "a request that's sent again after a kept connection drops counts toward the rate" {
+  not_found = "HTTP/1.1 404 Not Found\r\ncontent-length: 0\r\n\r\n"
+  var attempts = 0
+  exchange = serve(
+    _ => {
+      attempts += 1
+      if attempts % 2 == 0 { [Step { action: :close }] } else { [test_peers.send(1, not_found)] }
+    },
+    () => List.filled_by(10, _ => look_up_rule("99")),
+  )
+  times = exchange.requests.map(request => request.at_ms)
+  expect exchange.result == List.filled(10, "no rule") and times.size == 19
+  for i in 1..times.size { expect times[i] - times[i - 1] >= 100 }
+}

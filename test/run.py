@@ -1,0 +1,103 @@
+#!/usr/bin/env python3
+# Runs the built program against a real HTTP server, and checks its decisions with Python's own
+# calendar. To screen a larger batch, pass the number of chargebacks.
+import collections
+import csv
+import datetime
+import http.server
+import json
+import os
+import random
+import subprocess
+import sys
+import threading
+import time
+
+RULES = {"10.4": (120, "transaction"), "13.1": (30, "delivery"), "12.6": (0, "transaction")}
+requests = []
+
+
+def days(count):
+    return datetime.timedelta(days=count)
+
+
+def dates_of(transaction):
+    """Returns the transaction date, and the delivery date or None."""
+    number = int(transaction)
+    bought = datetime.date(2027, 9, 1) + days(number % 400)
+    return bought, None if number % 11 == 0 else bought + days(number % 23)
+
+
+def answer(path):
+    parts = path.split("/")[1:]
+    if parts[0] == "reason-codes":
+        window, runs_from = RULES[parts[1]]
+        return {"code": parts[1], "window_days": window, "runs_from": runs_from}
+    bought, delivered = dates_of(parts[1])
+    if parts[2] == "authorization":
+        return {"transaction_id": parts[1], "transaction_date": str(bought)}
+    return delivered and {"transaction_id": parts[1], "delivery_date": str(delivered)}
+
+
+class Acquirer(http.server.BaseHTTPRequestHandler):
+    protocol_version = "HTTP/1.1"
+    disable_nagle_algorithm = True
+
+    def do_GET(self):
+        requests.append((time.monotonic(), self.path))
+        found = answer(self.path)
+        body = json.dumps(found).encode()
+        self.send_response(200 if found else 404)
+        self.send_header("Content-Length", str(len(body)))
+        self.end_headers()
+        self.wfile.write(body)
+
+    def log_message(self, *_):
+        pass
+
+
+def make_case(rng, transaction_count):
+    """Returns a chargeback that's filed within a day of its deadline, with its expected decision."""
+    transaction = f"{rng.randrange(transaction_count):023}"
+    code = rng.choice(list(RULES))
+    window, runs_from = RULES[code]
+    bought, delivered = dates_of(transaction)
+    start = delivered if delivered and runs_from == "delivery" else bought
+    count = window + rng.choice([-1, 0, 1])
+    filed = start + days(count)
+    if not delivered or filed < bought:
+        decision = ["held", "", ""]
+    elif count <= window:
+        decision = ["accepted", "", ""]
+    else:
+        decision = ["rejected", str(count), str(start + days(window))]
+    return [transaction, code, str(filed)] + decision
+
+
+def screen(count, *options):
+    rng = random.Random(count)
+    cases = [make_case(rng, count) for _ in range(count)]
+    batch = "transaction_id,reason_code,filing_date\n"
+    batch += "".join(",".join(case[:3]) + "\n" for case in cases)
+    requests.clear()
+    run = subprocess.run(
+        [os.environ["PROGRAM"], *options],
+        env={**os.environ, "ACQUIRER_URL": f"http://127.0.0.1:{server.server_port}"},
+        input=batch, stdout=subprocess.PIPE, text=True, check=True,
+    )
+    assert [row[:6] for row in csv.reader(run.stdout.splitlines()[1:])] == cases
+
+
+server = http.server.ThreadingHTTPServer(("127.0.0.1", int(os.environ["PORT"])), Acquirer)
+threading.Thread(target=server.serve_forever, daemon=True).start()
+
+# With room in the cache, nothing is fetched twice.
+screen(int(sys.argv[1]) if len(sys.argv) > 1 else 3000, "--rate", "100000")
+assert max(collections.Counter(path for _, path in requests).values()) == 1
+
+# The rate holds by the real clock.
+start = time.monotonic()
+screen(20, "--rate", "20", "--cache-size", "0")
+assert len(requests) == 60
+for number, arrival in enumerate(sorted(at for at, _ in requests), 1):
+    assert arrival - start > number / 20, (number, arrival - start)
