@@ -88,6 +88,10 @@ fn Acquirer.delivery_date(self, id: Str) -> Date? {
 
 // Only a 404 means that there's no such thing. `subject` names it in a failure's message.
 fn Acquirer.fetch<T: Json + Owned>(self, subject: Str, path: Url) -> T? {
+  if not path.is_valid() {
+    fail LookupFailure.no_answer("can't get the {subject}: a URL can't hold this id or code")
+  }
+
   @api.get_json<T>(path) catch e {
     if e.source is :peer and e.code == "404" { return none }
     if e.source is :peer and e.code == "401" { fail LookupFailure.unauthorized }

@@ -62,7 +62,7 @@ test "an id can't reach another path" {
   )
 
   dotted = serve(healthy_reply, () => look_up_records(each("..", "x/../t1")))
-  expect dotted.result.starts_with("can't get the ") and dotted.requests.is_empty()
+  expect dotted.result.ends_with("a URL can't hold this id or code") and dotted.requests.is_empty()
 }
 
 test "a rule that makes no sense is refused" {

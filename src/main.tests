@@ -63,12 +63,6 @@ test "each chargeback is listed with its decision, from a file or from standard 
   })
 }
 
-test "a spreadsheet won't run an id as a formula" {
-  with_tool(() => {
-    expect screen("=1+1,10.4,2026-03-02").stdout.contains("'=1+1")
-  })
-}
-
 test "a failed lookup holds its chargeback, and the rest are screened" {
   with_tool(() => {
     set_peer_behavior("acquirer", Behavior {

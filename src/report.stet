@@ -1,5 +1,6 @@
 // The report, which is CSV with a row for each chargeback.
 import csv
+import printf
 import ./verdicts { Chargeback, HoldReason, Verdict }
 
 pub fn header() -> Text {
@@ -37,9 +38,10 @@ fn explain(reason: HoldReason) -> Text {
   }
 }
 
-// Ids and codes come from outside, and a spreadsheet mustn't run one as a formula.
+// Ids and codes come from outside, so a spreadsheet mustn't run one as a formula, nor a terminal
+// obey its control characters.
 fn line(cells: [Text]) -> Text {
   var writer = csv.Writer.for_people(',', line_ending: :lf)
-  writer.write_row(cells)
+  writer.write_row(cells.map(cell => printf.replace_control_chars(cell)))
   writer.take_text()
 }
