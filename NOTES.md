@@ -27,3 +27,15 @@
 - A non-receipt code is one whose rule says that its window runs from delivery.
 - A chargeback filed before its transaction date is held, since one of the dates must be wrong.
 - A non-receipt chargeback filed before the goods arrived isn't late, so it's accepted.
+- A chargeback whose reason code has no rule is held, and its records aren't fetched.
+- One invalid row refuses the whole batch before any request, and the message gives its line. Columns
+  may be in any order, other columns are ignored, and so are spaces around a cell.
+- Ids and codes are compared exactly, with their case and leading zeros.
+- A request gets up to three tries of 10 s each, so a server that hangs costs about 30 s a chargeback.
+  Its Retry-After is obeyed for up to a day.
+- Requests are evenly spaced, about a tenth slower than the rate, and a run waits one gap before its
+  first. Chargebacks are screened one at a time, so a slow server may not reach the rate.
+- The cache lasts for one run. It keeps "no such rule or record" too, but never a failed lookup.
+- ACQUIRER_TOKEN is sent only over https, or to this machine.
+- In the report, a cell that a spreadsheet would run as a formula gets a `'` in front, and a control
+  character becomes U+FFFD.
