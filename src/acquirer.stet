@@ -1,5 +1,6 @@
 // The acquirer's server, which has the rule for each reason code and the records of each
 // transaction.
+import error
 import json { Json }
 import rate_limit
 import tasks
@@ -44,11 +45,49 @@ pub fn at(url: Url, rate: Rate, auth: web.Auth? = none) -> Acquirer {
   Acquirer { api: web.Client { site: web.site(url), auth, retry, max_rate } }
 }
 
+// Only a 404 means that there's no such rule or record.
+spec fn is_not_found(e: error.Error) -> Bool { e.source is :peer and e.code == "404" }
+
+// Whether the server sent `rule` and named exactly this code. If `rule` is none, it sent a 404.
+spec fn sent_rule(code: Str, rule: Rule?) -> Bool {
+  if rule is some(found) {
+    any web.Client.get_json<Rule>(_, _) returned sent { sent.code == code and sent == found }
+  } else {
+    any web.Client.get_json<Rule>(_, _) failed e { is_not_found(e) }
+  }
+}
+
+// Whether the server sent `date` in an authorization record that names exactly this id. If `date`
+// is none, it sent a 404.
+spec fn sent_transaction_date(id: Str, date: Date?) -> Bool {
+  if date is some(found) {
+    any web.Client.get_json<Authorization>(_, _) returned sent {
+      sent.transaction_id == id and sent.transaction_date == found
+    }
+  } else {
+    any web.Client.get_json<Authorization>(_, _) failed e { is_not_found(e) }
+  }
+}
+
+// The same, of a delivery record.
+spec fn sent_delivery_date(id: Str, date: Date?) -> Bool {
+  if date is some(found) {
+    any web.Client.get_json<Delivery>(_, _) returned sent {
+      sent.transaction_id == id and sent.delivery_date == found
+    }
+  } else {
+    any web.Client.get_json<Delivery>(_, _) failed e { is_not_found(e) }
+  }
+}
+
 // Returns none if the acquirer has no rule for this code.
 pub fn Acquirer.rule(self, code: Str) -> Rule? {
   claim if succeeds {
     if result is some(rule) { rule.code == code }
   }
+
+  // **No other code's rule.** The answer is the server's, for this very code.
+  claim if succeeds { sent_rule(code, result) }
 
   rule = try @fetch<Rule>("rule", "/reason-codes/{code}")
   if rule.code != code {
@@ -60,6 +99,10 @@ pub fn Acquirer.rule(self, code: Str) -> Rule? {
 
 pub fn Acquirer.records(self, id: Str) -> Records {
   claim if succeeds { result.transaction_id == id }
+
+  // **No other transaction's records.** Each date is the server's, for this very id.
+  claim if succeeds { sent_transaction_date(id, result.transaction_date) }
+  claim if succeeds { sent_delivery_date(id, result.delivery_date) }
 
   (transaction_date, delivery_date) =
     tasks.all(() => @transaction_date(id), () => @delivery_date(id))

@@ -54,6 +54,44 @@ test "an answer about something else is refused" {
   expect mixed_up.result == "the {record} record is for another transaction"
 }
 
+// A server or a proxy may take any of these for "t1".
+test "a record is refused if its id is only nearly the one that was asked for" {
+  id = each("T1", "0t1", "t01", "u1", "t1 ", " t1", "t", "1", "t10", "t\u{ff11}")
+  record = each("authorization", "delivery")
+  exchange = serve(
+    path => if path.ends_with(record) {
+      healthy_reply("/transactions/t1/{record}")
+    } else {
+      reply(404)
+    },
+    () => look_up_records(id),
+  )
+  expect exchange.result == "the {record} record is for another transaction"
+}
+
+test "a rule is refused if its code is only nearly the one that was asked for" {
+  (asked, sent) =
+    each(("c08", "C08"), ("C8", "C08"), ("030", "30"), ("13.10", "13.1"), ("13", "13.1"))
+  body = "\{\"code\":\"{sent}\",\"window_days\":30,\"runs_from\":\"delivery\"\}"
+  expect serve(_ => reply(200, body), () => look_up_rule(asked)).result
+    == "the rule is for another reason code"
+  expect serve(_ => reply(200, body), () => look_up_rule(sent)).result == "30 days from delivery"
+}
+
+test "a record that doesn't name one transaction is refused" {
+  body = each(
+    `{"delivery_date":"2026-01-10"}`,
+    `{"transaction_id":7,"delivery_date":"2026-01-10"}`,
+    `{"transaction_id":"8","transaction_id":"7","delivery_date":"2026-01-10"}`,
+    `{"transaction_id":"7","transaction_id":"8","delivery_date":"2026-01-10"}`,
+  )
+  exchange = serve(
+    path => if path.ends_with("/delivery") { reply(200, body) } else { reply(404) },
+    () => look_up_records("7"),
+  )
+  expect exchange.result.starts_with("can't get the delivery record: ")
+}
+
 test "an id can't reach another path" {
   escaped = serve(healthy_reply, () => look_up_records("t1/delivery?"))
   expect escaped.result == "none none"
