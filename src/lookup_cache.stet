@@ -29,6 +29,25 @@ pub type LookupCache { answers: lru.Lru<Key, Answer> }
   claim lru.is_within_limits(@answers)
   claim every method { @answers.max_weight == old @answers.max_weight }
 
+// Whether this is the answer that's kept for the code. A `rule` of none means "no such rule".
+pub spec fn LookupCache.has_rule(self, code: Str, rule: Rule?) -> Bool {
+  lru.value_of(@answers, :reason_code(code)) is some(:rule(answer)) and answer.rule == rule
+}
+
+pub spec fn LookupCache.has_records(self, records: Records) -> Bool {
+  lru.value_of(@answers, :transaction(records.transaction_id)) is some(:records(kept))
+    and kept == records
+}
+
+// Whether each answer that's here was in `before` too, or is the one that was `added`.
+spec fn LookupCache.has_only(self, before: LookupCache, added: Answer?) -> Bool {
+  every key: Key {
+    if lru.value_of(@answers, key) is some(answer) {
+      lru.value_of(before.answers, key) == answer or added == answer
+    }
+  }
+}
+
 pub fn LookupCache.new(max_bytes: Size) -> LookupCache {
   claim result.answers.max_weight == max_bytes
 
@@ -36,19 +55,36 @@ pub fn LookupCache.new(max_bytes: Size) -> LookupCache {
 }
 
 pub fn LookupCache.rule(edit self, code: Str) -> RuleAnswer? {
-  claim if result is some(answer) { answer.code == code }
+  claim if result is some(answer) {
+    answer.code == code and (old self).has_rule(code, answer.rule)
+  }
+
+  claim @has_only(old self, none)
 
   if @answers.get(:reason_code(code)) is some(:rule(answer)) { answer } else { none }
 }
 
 pub fn LookupCache.records(edit self, id: Str) -> Records? {
-  claim if result is some(records) { records.transaction_id == id }
+  claim if result is some(records) {
+    records.transaction_id == id and (old self).has_records(records)
+  }
+
+  claim @has_only(old self, none)
 
   if @answers.get(:transaction(id)) is some(:records(records)) { records } else { none }
 }
 
-pub fn LookupCache.keep_rule(edit self, take answer: RuleAnswer) { @keep(:rule(answer)) }
-pub fn LookupCache.keep_records(edit self, take records: Records) { @keep(:records(records)) }
+pub fn LookupCache.keep_rule(edit self, take answer: RuleAnswer) {
+  claim @has_only(old self, Answer.rule(old answer))
+
+  @keep(:rule(answer))
+}
+
+pub fn LookupCache.keep_records(edit self, take records: Records) {
+  claim @has_only(old self, Answer.records(old records))
+
+  @keep(:records(records))
+}
 
 // An answer that's larger than the whole cache isn't kept, and is fetched again when it's needed.
 fn LookupCache.keep(edit self, take answer: Answer) {

@@ -11,6 +11,13 @@ pub type Screener { acquirer: Acquirer, cache: LookupCache, repeated_ids: Set<Te
 pub data Unauthorized {}
 
 pub fn Screener.new(take acquirer: Acquirer, batch: [Chargeback], cache_bytes: Size) -> Screener {
+  // The cache starts empty.
+  claim every code: Text {
+    every rule: Rule? { not result.cache.has_rule(code, rule) }
+  }
+
+  claim every records: Records { not result.cache.has_records(records) }
+
   Screener { acquirer, cache: LookupCache.new(cache_bytes), repeated_ids: repeated_ids(batch) }
 }
 
@@ -24,8 +31,56 @@ fn repeated_ids(batch: [Chargeback]) -> Set<Text> {
   repeated
 }
 
+// Whether `cache` had this answer for the code, or the acquirer has just given it.
+spec fn is_known_rule(cache: LookupCache, code: Str, rule: Rule?) -> Bool {
+  cache.has_rule(code, rule)
+    or any Acquirer.rule(_, asked) returned given { asked == code and given == rule }
+}
+
+// The same, of a transaction's records.
+spec fn is_known_records(cache: LookupCache, records: Records) -> Bool {
+  cache.has_records(records) or any Acquirer.records(_, _) returned given { given == records }
+}
+
+spec fn has_lookup_failed() -> Bool { Acquirer.rule failed _ or Acquirer.records failed _ }
+
 // A failed lookup isn't remembered, so the next chargeback that needs it tries again.
 pub fn Screener.screen(edit self, chargeback: Chargeback) -> Verdict {
+  // **The verdict.** It's the one that `judge` gave this chargeback, or a hold for a true reason.
+  claim if succeeds {
+    match result {
+      :held(:lookup_failed(_)) => has_lookup_failed()
+      :held(:unknown_reason_code) => is_known_rule(old @cache, chargeback.reason_code, none)
+      else => any verdicts.judge(judged, _, _) returned verdict {
+        judged == chargeback and verdict == result
+      }
+    }
+  }
+
+  // **The facts.** A chargeback is only judged on answers that were just fetched, or were kept.
+  claim before verdicts.judge(_, rule, records) {
+    is_known_rule(old @cache, chargeback.reason_code, rule)
+      and is_known_records(old @cache, records)
+  }
+
+  // **No guessing.** Nothing is accepted or rejected after a failed lookup, or without a rule.
+  claim if has_lookup_failed() { fails or result is :held(:lookup_failed(_)) }
+  claim if Acquirer.rule returned none { succeeds and result is :held(:unknown_reason_code) }
+
+  // Only a refused token stops the screening.
+  claim fails == (Acquirer.rule failed :unauthorized or Acquirer.records failed :unauthorized)
+
+  // **What's kept.** Only the acquirer's own answers get into the cache, and so no failure does.
+  claim every code: Text {
+    every rule: Rule? {
+      if @cache.has_rule(code, rule) { is_known_rule(old @cache, code, rule) }
+    }
+  }
+
+  claim every records: Records {
+    if @cache.has_records(records) { is_known_records(old @cache, records) }
+  }
+
   @look_up_and_judge(chargeback) catch failure {
     match failure {
       :no_answer(message) => :held(:lookup_failed(message))

@@ -60,6 +60,13 @@ test "a failed lookup isn't kept" {
   expect exchange.result == ["held", "accepted"]
 }
 
+test "a server that ignores case can't get one id judged on another's records, cached or not" {
+  batch = ["t1", "T1", "t1", "T1"].map(id => filing(id, "13.1", 90))
+  exchange =
+    serve(path => healthy_reply(path.lower_ascii()), () => screen_all(batch, each(0, 1 << 20)))
+  expect exchange.result == ["rejected 81 2026-02-09", "held", "rejected 81 2026-02-09", "held"]
+}
+
 // ## A model, written from the spec
 // These tables are what the fake acquirer has, in days from the start of 2026.
 
