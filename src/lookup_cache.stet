@@ -29,6 +29,8 @@ pub type LookupCache { answers: lru.Lru<Key, Answer> }
   claim lru.is_within_limits(@answers)
   claim every method { @answers.max_weight == old @answers.max_weight }
 
+pub spec fn LookupCache.max_bytes(self) -> Int { @answers.max_weight }
+
 // Whether this is the answer that's kept for the code. A `rule` of none means "no such rule".
 pub spec fn LookupCache.has_rule(self, code: Str, rule: Rule?) -> Bool {
   lru.value_of(@answers, :reason_code(code)) is some(:rule(answer)) and answer.rule == rule

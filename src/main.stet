@@ -11,6 +11,7 @@ import system
 import web
 import ./acquirer { Acquirer }
 import ./batch
+import ./lookup_cache { LookupCache }
 import ./report
 import ./screener { Screener }
 import ./verdicts { Chargeback }
@@ -54,6 +55,12 @@ fn print(text: Str) {
 }
 
 fn run(options: Options) {
+  // **The memory limit.** There's one cache, and its limit is the size that the analyst gave.
+  claim LookupCache.new.calls.size <= 1
+  claim before Screener.screen(screening, _) {
+    settings.SizeBase.binary.parse_size(options.cache_size) == screening.cache_limit()
+  }
+
   cache_bytes = parse_size(options.cache_size)
     else fail Failure.not_started("--cache-size must be a size, such as 512K or 16M")
   chargebacks = read_batch(options.file)

@@ -174,3 +174,14 @@ test "the cache saves requests, and changes no decision" {
     expect Peers.requests.size == requests
   })
 }
+
+// Each of these transactions is disputed twice, and all of them come up once before any comes up
+// again. So no record is reused unless the cache has room for them all, which takes about 11K.
+test "the cache has no more room than --cache-size gives it" {
+  with_tool(() => {
+    (size, requests) = each(("8K", 1 + 50 * 2), ("16K", 1 + 25 * 2))
+    rows = List.filled_by(50, i => "sale{i % 25},13.1,2026-03-02").join("\n")
+    expect screen(rows, "--cache-size {size}").exit_code == 0
+    expect Peers.requests.size == requests
+  })
+}

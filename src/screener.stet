@@ -6,11 +6,16 @@ import ./verdicts { Chargeback, Records, Rule, Verdict }
 // Records are kept only for the transactions in `repeated_ids`. Any others would never be asked for
 // again, and would push useful ones out of the cache.
 pub type Screener { acquirer: Acquirer, cache: LookupCache, repeated_ids: Set<Text> }
+  claim every method { @cache.max_bytes() == old @cache.max_bytes() }
+
+pub spec fn Screener.cache_limit(self) -> Int { @cache.max_bytes() }
 
 // The acquirer wants another token, so there's no use in screening anything else.
 pub data Unauthorized {}
 
 pub fn Screener.new(take acquirer: Acquirer, batch: [Chargeback], cache_bytes: Size) -> Screener {
+  claim result.cache_limit() == cache_bytes
+
   // The cache starts empty.
   claim every code: Text {
     every rule: Rule? { not result.cache.has_rule(code, rule) }
