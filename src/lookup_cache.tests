@@ -1,3 +1,4 @@
+import sim
 import time { Date }
 
 fn records_of(id: Str, day: Int = 1) -> Records {
@@ -47,4 +48,33 @@ test "a long id counts toward the limit, for each of its three copies" {
   var cache = LookupCache.new(limit)
   cache.keep_records(records_of(long_id))
   expect (cache.records(long_id) is not none) == (limit == 32_000)
+}
+
+// Returns what the heap is asked for to make a copy of the cache, which owes nothing to `weight`.
+fn heap_bytes(cache: LookupCache) -> Int {
+  var copies = List<LookupCache>()
+  copies.reserve(1)
+  sim.bytes_allocated(() => copies.push(copy cache))
+}
+
+type AnswerKind = records | rule | no_rule
+
+// A copy leaves out spare capacity and the allocator's rounding. Measured by hand, those add up to
+// 30% to the memory that's resident, so a copy has to leave a quarter of the limit for them.
+test "a cache that's full of ordinary answers really fits in its limit, and uses most of it" {
+  limit = each(48 << 10, 64 << 10)
+  kind = each(AnswerKind.all)
+  digits = if kind is :records { each(8, 23, 36) } else { 4 }
+  var cache = LookupCache.new(limit)
+  for number in 0..400 {
+    name = number.zero_pad(digits)
+    rule = Rule { code: name, window_days: 120, runs_from: :transaction }
+    match kind {
+      :records => cache.keep_records(records_of(name))
+      :rule => cache.keep_rule(RuleAnswer { code: name, rule })
+      :no_rule => cache.keep_rule(RuleAnswer { code: name, rule: none })
+    }
+  }
+
+  expect limit / 2 < heap_bytes(cache) <= limit * 3 / 4
 }
