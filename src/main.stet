@@ -54,23 +54,44 @@ fn print(text: Str) {
   io.write_stdout(text) catch e { fail Failure.stopped("the report is incomplete: {e}") }
 }
 
-fn run(options: Options) {
-  // **The memory limit.** There's one cache, and its limit is the size that the analyst gave.
-  claim LookupCache.new.calls.size <= 1
-  claim before Screener.screen(screening, _) {
-    settings.SizeBase.binary.parse_size(options.cache_size) == screening.cache_limit()
+// A large batch takes a while at the acquirer's rate, so each row is printed once it's decided.
+// Returns how many chargebacks were held because a lookup failed.
+fn screen_and_print(edit screening: Screener, chargebacks: [Chargeback]) -> Int {
+  // **In order.** The nth row is for the nth chargeback, and has the verdict that it was given.
+  claim before report.row(listed, verdict) {
+    chargebacks.get(report.row.calls.size) == listed
+      and last Screener.screen(_, screened) returned given
+      and screened == listed
+      and given == verdict
   }
 
-  cache_bytes = parse_size(options.cache_size)
-    else fail Failure.not_started("--cache-size must be a size, such as 512K or 16M")
-  chargebacks = read_batch(options.file)
-  rate = acquirer.Rate { requests: options.rate, period: options.per }
-  server = connect(rate) catch e { fail Failure.not_started("{e}") }
-  var screening = Screener.new(server, chargebacks, cache_bytes), unanswered = 0
+  // What's printed is the header, and then each row once.
+  claim before io.write_stdout(text) {
+    io.write_stdout.calls.size == report.row.calls.size
+      and if report.row called {
+        last report.row returned row and text == row.bytes
+      } else {
+        last report.header returned header and text == header.bytes
+      }
+  }
 
-  // A large batch takes a while at the acquirer's rate, so each row is printed once it's decided.
+  // **None left out.**
+  claim if succeeds {
+    io.write_stdout.calls.size == 1 + chargebacks.size and io.write_stdout never failed
+  }
+
+  claim if succeeds {
+    (result > 0) == Screener.screen returned :held(:lookup_failed(_))
+  }
+
   print(report.header())
-  for chargeback in chargebacks {
+  var unanswered = 0
+  for done, chargeback in chargebacks {
+    invariant report.row.calls.size == done and io.write_stdout.calls.size == 1 + done
+    invariant io.write_stdout never failed
+    invariant unanswered >= 0
+      and (unanswered > 0) == Screener.screen returned :held(:lookup_failed(_))
+
     verdict = screening.screen(chargeback) catch _ {
       fail Failure.stopped("the report is incomplete: the acquirer needs a valid ACQUIRER_TOKEN")
     }
@@ -79,12 +100,42 @@ fn run(options: Options) {
     print(report.row(chargeback, verdict))
   }
 
+  unanswered
+}
+
+fn run(options: Options) {
+  // **The memory limit.** There's one cache, and its limit is the size that the analyst gave.
+  claim LookupCache.new.calls.size <= 1
+  claim before Screener.screen(screening, _) {
+    settings.SizeBase.binary.parse_size(options.cache_size) == screening.cache_limit()
+  }
+
+  // There's one report, and it's on the whole batch.
+  claim screen_and_print.calls.size <= 1
+  claim never uses Stdout except [screen_and_print]
+  claim before screen_and_print(_, chargebacks) {
+    any batch.parse(_) returned parsed { parsed == chargebacks }
+  }
+
+  cache_bytes = parse_size(options.cache_size)
+    else fail Failure.not_started("--cache-size must be a size, such as 512K or 16M")
+  chargebacks = read_batch(options.file)
+  rate = acquirer.Rate { requests: options.rate, period: options.per }
+  server = connect(rate) catch e { fail Failure.not_started("{e}") }
+  var screening = Screener.new(server, chargebacks, cache_bytes)
+  unanswered = screen_and_print(edit screening, chargebacks)
   if unanswered > 0 {
     fail Failure.lookups_failed("{unanswered} of {chargebacks.size} held because a lookup failed")
   }
 }
 
 fn main() -> u8 {
+  // **The exit code.** Apart from --help, 0 and 1 mean a whole report, and 0 that no lookup failed.
+  claim if result == 0 { screen_and_print returned 0 or cli.report called }
+  claim if result == 1 {
+    any screen_and_print returned unanswered { unanswered > 0 } or cli.report called
+  }
+
   options = cli.read<Options>("screen-chargebacks") catch e { return cli.report(e) }
   run(options) catch failure {
     (exit_code, message): (u8, Text) = match take failure {
