@@ -35,6 +35,8 @@
   Its Retry-After is obeyed for up to a day.
 - Requests are evenly spaced, about a tenth slower than the rate, and a run waits one gap before its
   first. Chargebacks are screened one at a time, so a slow server may not reach the rate.
+- A request counts toward the rate until a whole period after it ends, since it may have been slow to
+  arrive. If a run's last requests end close together, it waits out their gaps before it exits.
 - The cache lasts for one run. It keeps "no such rule or record" too, but never a failed lookup.
 - ACQUIRER_TOKEN is sent only over https, or to this machine.
 - In the report, a cell that a spreadsheet would run as a formula gets a `'` in front, and a control

@@ -16,7 +16,7 @@ pub type RequestCount = Int where it >= 1
 pub type Period = Duration where 0s < it <= 31_622_400s, "must be over 0s and at most a year"
 
 // Returns the least time to leave between one request and the next.
-fn Rate.gap(self) -> Period {
+pub fn Rate.gap(self) -> Period {
   // **The pace.** One request more than the rate allows doesn't fit in a period.
   claim result.micros() * @requests >= @period.micros()
 

@@ -45,12 +45,15 @@ pub data Request { at_ms: Int, path: Text }
 pub data Exchange<R> { result: R, requests: List<Request> }
 
 // Runs `program` beside a server that answers each request's path with the steps from `script`.
+// `connect_ms` says how long each connection takes to open, and its last item covers the rest.
 pub fn serve<R: Owned>(
   script: fn(Str) -> List<Step>,
   program: concurrent fn() -> R,
+  connect_ms: [Int] = [],
 ) -> Exchange<R> {
   var requests = List<Request>()
-  outcome = with_peers(1h, [test_peers.Server { port: 80 }], [], (event, received) => {
+  server = test_peers.Server { port: 80, dials: connect_ms.map(ms => :delay(ms)) }
+  outcome = with_peers(1h, [server], [], (event, received) => {
     message = test_peers.read_http_message(edit received) else return []
     path = message.split(' ').get(1) else panic("a request has a path")
     requests.push(Request { at_ms: event.at_ms, path })

@@ -12,6 +12,7 @@ import web
 import ./acquirer { Acquirer }
 import ./batch
 import ./lookup_cache { LookupCache }
+import ./pacing
 import ./report
 import ./screener { Screener }
 import ./verdicts { Chargeback }
@@ -103,12 +104,23 @@ fn screen_and_print(edit screening: Screener, chargebacks: [Chargeback]) -> Int 
   unanswered
 }
 
+spec fn is_stated_rate(rate: acquirer.Rate, options: Options) -> Bool {
+  rate.requests == options.rate and rate.period == options.per
+}
+
 fn run(options: Options) {
   // **The memory limit.** There's one cache, and its limit is the size that the analyst gave.
   claim LookupCache.new.calls.size <= 1
   claim before Screener.screen(screening, _) {
     settings.SizeBase.binary.parse_size(options.cache_size) == screening.cache_limit()
   }
+
+  // **The rate.** It's the one that the analyst gave, and it's left clear for the next run.
+  claim before acquirer.at(_, rate, _) { is_stated_rate(rate, options) }
+  claim before pacing.RecentRequests.new(rate) { is_stated_rate(rate, options) }
+  claim never uses network except [Screener.screen]
+  claim after screen_and_print(_, _) returned _ { pacing.settle called }
+  claim after screen_and_print(_, _) failed _ { pacing.settle called }
 
   // There's one report, and it's on the whole batch.
   claim screen_and_print.calls.size <= 1
@@ -123,9 +135,16 @@ fn run(options: Options) {
   rate = acquirer.Rate { requests: options.rate, period: options.per }
   server = connect(rate) catch e { fail Failure.not_started("{e}") }
   var screening = Screener.new(server, chargebacks, cache_bytes)
-  unanswered = screen_and_print(edit screening, chargebacks)
-  if unanswered > 0 {
-    fail Failure.lookups_failed("{unanswered} of {chargebacks.size} held because a lookup failed")
+  with pacing.Recent = pacing.RecentRequests.new(rate), web.Http = pacing.PacedHttp {} {
+    unanswered = screen_and_print(edit screening, chargebacks) catch failure {
+      pacing.settle()
+      fail failure
+    }
+
+    pacing.settle()
+    if unanswered > 0 {
+      fail Failure.lookups_failed("{unanswered} of {chargebacks.size} held because a lookup failed")
+    }
   }
 }
 

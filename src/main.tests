@@ -158,6 +158,17 @@ test "runs that follow each other stay under the rate together" {
   })
 }
 
+// The program can't tell a slow answer from a request that was slow to arrive.
+test "a request counts toward the rate until a period after it's answered" {
+  with_tool(() => {
+    set_peer_behavior("acquirer", Behavior { delay: 5s })
+    expect run_command("--rate 1", input: "{batch_header}t1,10.4,2026-03-02").exit_code == 0
+    times = Peers.requests.map(request => request.at)
+    expect times.size == 3
+    for i in 1..times.size { expect 6s <= times[i] - times[i - 1] < 6200ms }
+  })
+}
+
 test "the rate has to be given, and to allow a request" {
   with_tool(() => {
     arguments = each("", "--rate 0", "--rate 5 --per 0s")

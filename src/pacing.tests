@@ -1,0 +1,70 @@
+import client
+import fake_net
+import ./acquirer
+import ./fake_acquirer { healthy_reply, reply, serve }
+
+with fake_net, Http = client.new_pool(quiet: true)
+
+// Looks up a transaction's records `count` times, as one run of the program would.
+fn run(rate: Rate, count: Int) {
+  server = acquirer.at(fake_acquirer.url, rate) catch e { panic("the test's URL is valid: {e}") }
+  with Recent = RecentRequests.new(rate), Http = PacedHttp {} {
+    for _ in 0..count {
+      _ = server.records("t1") catch _ { continue }
+    }
+
+    settle()
+  }
+}
+
+// Returns when the server got each request. It closes every connection after one answer, so each
+// request is held up by the next of `connect_ms`.
+fn arrivals(requests: Int, runs: [Int], connect_ms: List<Int>, fails_every: Int = 0) -> List<Int> {
+  var attempts = 0
+  exchange = serve(
+    path => {
+      attempts += 1
+      if fails_every > 0 and attempts % fails_every == 0 { reply(500) } else { healthy_reply(path) }
+    },
+    () => for count in runs { run(Rate { requests, period: 1s }, count) },
+    connect_ms: connect_ms + [0],
+  )
+  exchange.requests.map(request => request.at_ms)
+}
+
+fn keeps_to(requests: Int, times: [Int]) -> Bool {
+  every i in requests..times.size { times[i] - times[i - requests] >= 1000 }
+}
+
+test "a first connection that's slow to open doesn't bunch requests over the rate" {
+  requests = each(1, 2, 5, 10)
+  times = arrivals(requests, [8], [each(120, 200, 1100)])
+  expect times.size == 16 and keeps_to(requests, times)
+}
+
+test "requests that arrive together at the end of a run don't put the next run over the rate" {
+  times = arrivals(3, [1, 2], [1000, 640])
+  expect times.size == 6 and keeps_to(3, times)
+}
+
+test "with a quick server, requests are only a tenth slower than the rate" {
+  times = arrivals(10, [20], [])
+  for i in 10..times.size { expect times[i] - times[i - 10] <= 1120 }
+}
+
+type Requests = Int where 1 <= it <= 6
+type Lookups = Int where 1 <= it <= 4
+type Runs = List<Lookups> where 1 <= it.size <= 3
+type Tenths = Int where 0 <= it <= 25
+type FailsEvery = Int where 0 <= it <= 4
+
+test "however long each request is held up, runs and their retries stay under the rate" (
+  requests: Requests,
+  runs: Runs,
+  delays: [Tenths; 12],
+  fails_every: FailsEvery,
+) {
+  times =
+    arrivals(requests, runs.map(count => count), delays.map(tenths => tenths * 100), fails_every)
+  expect times.size >= 2 * runs.sum() and keeps_to(requests, times)
+}
