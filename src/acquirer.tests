@@ -103,6 +103,13 @@ test "an id can't reach another path" {
   expect dotted.result.ends_with("a URL can't hold this id or code") and dotted.requests.is_empty()
 }
 
+// The rate wouldn't count the second request.
+test "a redirect isn't followed" {
+  moved = "HTTP/1.1 307 Temporary Redirect\r\nlocation: /moved\r\ncontent-length: 0\r\n\r\n"
+  exchange = serve(_ => [test_peers.send(1, moved)], () => look_up_rule("13.1"))
+  expect exchange.result.starts_with("can't get the rule: ") and exchange.requests.size == 1
+}
+
 test "a rule that makes no sense is refused" {
   body = each(
     `{"code":"13.1","window_days":-1,"runs_from":"delivery"}`,

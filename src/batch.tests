@@ -11,6 +11,22 @@ test "rows are read in order, with their repeats" {
     == "007|13.10|2026-03-01 a,b|4855|2026-02-28 007|13.10|2026-03-01"
 }
 
+test "ids and codes keep their case, and a blank line doesn't end the batch" {
+  expect summary("{header}Ab1,c08,2026-03-01\n\naB1,C08,2026-03-01\n")
+    == "Ab1|c08|2026-03-01 aB1|C08|2026-03-01"
+}
+
+test "a quote that's never closed can't swallow the rows after it" {
+  sheet = "transaction_id,reason_code,filing_date,note\nt1,13.1,2026-03-01,\"5 inch\nt2,13.1,2026-03-01,\n"
+  expect parse(sheet) fails csv.ParseError { .. }
+}
+
+test "a batch with two filing dates for each row is refused" {
+  expect summary(
+    "transaction_id,reason_code,filing_date,filing_date\nt1,13.1,2026-03-01,2026-09-01\n"
+  ) == "two columns have the same name, on line 1"
+}
+
 test "a spreadsheet's export is read, whatever its other columns and their order" {
   sheet =
     "\u{feff}filing_date,amount, reason_code,transaction_id\r\n2026-03-01,9.50, 13.1 ,t1\r\n,,,\r\n"

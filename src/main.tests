@@ -122,6 +122,17 @@ test "the token is sent, and the run stops if it's refused" {
   })
 }
 
+test "the token isn't sent to another machine without https" {
+  with_tool(() => {
+    run = screen(
+      "t1,10.4,2026-03-02",
+      "ACQUIRER_URL=http://acquirer.example ACQUIRER_TOKEN=placeholder",
+    )
+    expect run.exit_code == 2 and run.stdout == "" and not run.stderr.contains("placeholder")
+    expect run.stderr.contains("a secret can only be sent to an https address or to this machine")
+  })
+}
+
 test "nothing is screened if the batch or a setting is wrong" {
   with_tool(() => {
     expect screen("t1,10.4,2026-03-02\nt2,10.4,soon")
