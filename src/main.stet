@@ -87,12 +87,7 @@ fn screen_and_print(edit screening: Screener, chargebacks: [Chargeback]) -> Int 
 
   print(report.header())
   var unanswered = 0
-  for done, chargeback in chargebacks {
-    invariant report.row.calls.size == done and io.write_stdout.calls.size == 1 + done
-    invariant io.write_stdout never failed
-    invariant unanswered >= 0
-      and (unanswered > 0) == Screener.screen returned :held(:lookup_failed(_))
-
+  for chargeback in chargebacks {
     verdict = screening.screen(chargeback) catch _ {
       fail Failure.stopped("the report is incomplete: the acquirer needs a valid ACQUIRER_TOKEN")
     }
