@@ -49,8 +49,8 @@ pub fn RecentRequests.try_start(edit self, now: MonotonicTime) -> Turn {
 pub fn RecentRequests.end(edit self, now: MonotonicTime) {
   require @under_way > 0
 
-  // A request goes on counting after it ends.
-  claim @counted(now) == (old self).counted(now)
+  // A request goes on counting, from the time that it ends.
+  claim @counted(now) == (old self).counted(now) and @end_times.last() == now
 
   @under_way -= 1
   @end_times.push_back(now)
