@@ -41,6 +41,18 @@ pub fn healthy_reply(path: Str) -> List<Step> {
   if body_at(path) is some(body) { reply(200, body) } else { reply(404) }
 }
 
+// A refusal that asks for a wait.
+pub fn busy_reply(status: Int, seconds: Int) -> List<Step> {
+  head = "HTTP/1.1 {status} Busy\r\nretry-after: {seconds}\r\nconnection: close\r\n"
+  [test_peers.send(1, "{head}content-length: 0\r\n\r\n")]
+}
+
+// The same reply, but `ms` later.
+pub fn delayed(ms: Int, take steps: List<Step>) -> List<Step> {
+  steps[0].after_ms += ms
+  steps
+}
+
 pub data Request { at_ms: Int, path: Text }
 pub data Exchange<R> { result: R, requests: List<Request> }
 

@@ -1,7 +1,7 @@
 import client
 import fake_net
 import ./acquirer
-import ./fake_acquirer { healthy_reply, reply, serve }
+import ./fake_acquirer { busy_reply, delayed, healthy_reply, reply, serve }
 
 with fake_net, Http = client.new_pool(quiet: true)
 
@@ -50,6 +50,41 @@ test "requests that arrive together at the end of a run don't put the next run o
 test "with a quick server, requests are only a tenth slower than the rate" {
   times = arrivals(10, [20], [])
   for i in 10..times.size { expect times[i] - times[i - 10] <= 1120 }
+}
+
+// The first request spends 1.75 s in a gateway's queue, and only then reaches the server.
+test "a request still counts toward the rate after the lookup beside it has failed" {
+  var attempts = 0
+  exchange = serve(
+    path => {
+      attempts += 1
+      match attempts {
+        1 => delayed(1750, healthy_reply(path))
+        2 => reply(403)
+        else => healthy_reply(path)
+      }
+    },
+    () => run(Rate { requests: 2, period: 1s }, 3),
+  )
+  var times = exchange.requests.map(request => request.at_ms)
+  times[0] += 1750
+  expect times.size == 6 and keeps_to(2, times.sorted())
+}
+
+test "a Retry-After is obeyed after the lookup beside it has failed" {
+  var attempts = 0
+  exchange = serve(
+    path => {
+      attempts += 1
+      match attempts {
+        1 => delayed(300, busy_reply(429, 8))
+        2 => reply(403)
+        else => healthy_reply(path)
+      }
+    },
+    () => run(Rate { requests: 20, period: 1s }, 2),
+  )
+  expect exchange.requests[2].at_ms >= exchange.requests[0].at_ms + 300 + 8000
 }
 
 type Requests = Int where 1 <= it <= 6
