@@ -1,5 +1,6 @@
 import client
 import fake_net
+import test_peers { Step }
 import ./acquirer
 import ./fake_acquirer { busy_reply, delayed, healthy_reply, reply, serve }
 
@@ -102,4 +103,53 @@ test "however long each request is held up, runs and their retries stay under th
   times =
     arrivals(requests, runs.map(count => count), delays.map(tenths => tenths * 100), fails_every)
   expect times.size >= 2 * runs.sum() and keeps_to(requests, times)
+}
+
+type Outcome = answered | missing | forbidden | garbled | server_error | busy
+
+// What becomes of a request once it's sent: how long it takes to reach the server, how long the
+// answer takes to come back, and what that is.
+data Fate { outward: Tenths, back: Tenths, outcome: Outcome }
+
+const busy_seconds = 4
+
+fn Fate.steps(self, path: Str) -> List<Step> {
+  steps = match @outcome {
+    :answered => healthy_reply(path)
+    :missing => reply(404)
+    :forbidden => reply(403)
+    :garbled => reply(200, "<html>")
+    :server_error => reply(500)
+    :busy => busy_reply(429, busy_seconds)
+  }
+
+  delayed((@outward + @back) * 100, steps)
+}
+
+test "however each request ends, the server gets no more than its rate, and the waits it asks for" (
+  requests: Requests,
+  fates: [Fate; 12],
+) {
+  var attempts = 0
+  exchange = serve(
+    path => {
+      attempts += 1
+      fates[(attempts - 1) % fates.size].steps(path)
+    },
+    () => run(Rate { requests, period: 1s }, 6),
+  )
+
+  var arrival_times = List<Int>()
+  for i, request in exchange.requests {
+    fate = fates[i % fates.size]
+    arrival_times.push(request.at_ms + fate.outward * 100)
+    if fate.outcome is :busy {
+      asked_at = request.at_ms + (fate.outward + fate.back) * 100 + 1
+      expect not exchange.requests.any(
+        other => asked_at < other.at_ms < asked_at + busy_seconds * 1000
+      )
+    }
+  }
+
+  expect arrival_times.size >= 6 and keeps_to(requests, arrival_times.sorted())
 }
