@@ -81,7 +81,9 @@ pub PacedHttp is Http {
       if tasks.sleep(delay) is not :woke { return :ok(:canceled(none)) }
     }
 
-    answer = Http.send(url, via, request)
+    // Canceling can't call a request back. So even if its answer is no longer needed, it runs until
+    // that comes or it times out, since it may yet arrive, or be answered with a Retry-After.
+    answer = tasks.uncanceled(forever, () => Http.send(url, via, request))
     Recent.end(Clock.monotonic())
     answer
   }
