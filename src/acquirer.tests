@@ -1,7 +1,7 @@
 import client
 import fake_net
 import test_peers { Step }
-import ./fake_acquirer { healthy_reply, reply, serve }
+import ./fake_acquirer { busy_reply, healthy_reply, reply, serve }
 
 with fake_net, Http = client.new_pool(quiet: true)
 
@@ -197,6 +197,19 @@ test "a server that asks for a wait gets no requests until it's over" {
   )
   expect exchange.result == "2026-01-01 2026-01-10"
   expect exchange.requests[1].at_ms - exchange.requests[0].at_ms >= 30_000
+}
+
+test "a lookup waits out a Retry-After of a minute" {
+  var attempts = 0
+  exchange = serve(
+    path => {
+      attempts += 1
+      if attempts == 1 { busy_reply(429, 60) } else { healthy_reply(path) }
+    },
+    () => look_up_rule("13.1"),
+  )
+  expect exchange.result == "30 days from delivery"
+  expect exchange.requests[1].at_ms - exchange.requests[0].at_ms >= 60_000
 }
 
 test "a request that's sent again after a kept connection drops counts toward the rate" {
