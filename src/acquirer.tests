@@ -212,6 +212,33 @@ test "a lookup waits out a Retry-After of a minute" {
   expect exchange.requests[1].at_ms - exchange.requests[0].at_ms >= 60_000
 }
 
+type WaitSeconds = Int where 0 <= it <= 86_400
+data Refusal { is_rate_limit: Bool, seconds: WaitSeconds }
+type Refusals = List<Refusal> where it.size <= 2  // A request gets three tries.
+
+test "a lookup waits out any Retry-After of up to a day, while it has a try left" (
+  refusals: Refusals,
+) {
+  record = each("authorization", "delivery")
+  var attempts = 0
+  exchange = serve(
+    path => {
+      if not path.ends_with(record) { return healthy_reply(path) }
+      attempts += 1
+      refusal = refusals.get(attempts - 1) else return healthy_reply(path)
+      busy_reply(if refusal.is_rate_limit { 429 } else { 503 }, refusal.seconds)
+    },
+    () => look_up_records("t1"),
+    time_limit: 49h,
+  )
+  expect exchange.result == "2026-01-01 2026-01-10"
+
+  tries = exchange.requests.filter(request => request.path.ends_with(record))
+  for i, refusal in refusals {
+    expect 0 <= tries[i + 1].at_ms - tries[i].at_ms - refusal.seconds * 1000 <= 2000
+  }
+}
+
 test "a request that's sent again after a kept connection drops counts toward the rate" {
   not_found = "HTTP/1.1 404 Not Found\r\ncontent-length: 0\r\n\r\n"
   var attempts = 0

@@ -62,15 +62,16 @@ pub fn serve<R: Owned>(
   script: fn(Str) -> List<Step>,
   program: concurrent fn() -> R,
   connect_ms: [Int] = [],
+  time_limit: Duration = 1h,
 ) -> Exchange<R> {
   var requests = List<Request>()
   server = test_peers.Server { port: 80, dials: connect_ms.map(ms => :delay(ms)) }
-  outcome = with_peers(1h, [server], [], (event, received) => {
+  outcome = with_peers(time_limit, [server], [], (event, received) => {
     message = test_peers.read_http_message(edit received) else return []
     path = message.split(' ').get(1) else panic("a request has a path")
     requests.push(Request { at_ms: event.at_ms, path })
     script(path)
   }, program)
 
-  Exchange { result: take outcome.result else panic("the program ends within an hour"), requests }
+  Exchange { result: take outcome.result else panic("the program ends in time"), requests }
 }
