@@ -41,7 +41,8 @@ pub fn at(url: Url, rate: Rate, auth: web.Auth? = none) -> Acquirer {
   _ = tasks.sleep(max_rate.per)
 
   // Every request only reads, so one that fails can be made again. Retries count toward the rate.
-  retry = web.Retry { max_attempts: 3, statuses: [429, 500, 502, 503, 504] }
+  // If `time_limit` were left out, a lookup would give up at a Retry-After of over half a minute.
+  retry = web.Retry { max_attempts: 3, statuses: [429, 500, 502, 503, 504], time_limit: forever }
   Acquirer { api: web.Client { site: web.site(url), auth, retry, max_rate } }
 }
 

@@ -239,6 +239,14 @@ test "a lookup waits out any Retry-After of up to a day, while it has a try left
   }
 }
 
+test "a Retry-After of over a day is cut to a day" {
+  status = each(429, 502, 503)
+  seconds = each(86_401, Int.max_value())
+  exchange = serve(_ => busy_reply(status, seconds), () => look_up_rule("13.1"), time_limit: 49h)
+  expect exchange.result.starts_with("can't get the rule: ") and exchange.requests.size == 3
+  expect 86_400_000 <= exchange.requests[1].at_ms - exchange.requests[0].at_ms <= 86_402_000
+}
+
 test "a request that's sent again after a kept connection drops counts toward the rate" {
   not_found = "HTTP/1.1 404 Not Found\r\ncontent-length: 0\r\n\r\n"
   var attempts = 0
