@@ -33,6 +33,15 @@ test "a spreadsheet's export is read, whatever its other columns and their order
   expect summary(sheet) == "t1|13.1|2026-03-01"
 }
 
+test "columns that aren't needed may share a name" {
+  sheet = "transaction_id,name,reason_code,name,filing_date\nt1,Ann,13.1,Shop,2026-03-01\n"
+  expect summary(sheet) == "t1|13.1|2026-03-01"
+}
+
+test "spaces around a quoted cell are ignored" {
+  expect summary("{header}\"t1\" , \"13.1\", 2026-03-01\n") == "t1|13.1|2026-03-01"
+}
+
 test "an invalid row is refused, with its line and column" {
   expect summary("{header}t1,13.1,2026-03-01\nt2,13.1,2026-02-30\n")
     == "filing_date: must be a date, such as 2026-01-02, on line 3"
