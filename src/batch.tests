@@ -58,3 +58,59 @@ test "a date whose day and month could be swapped is refused" {
 test "a batch needs its header" {
   expect parse(each("", "t1,13.1,2026-03-01\n")) fails csv.RecordError { .. }
 }
+
+// ## Any way of laying out a batch
+
+table Padding | text: Str {
+  nothing     | ""
+  space       | " "
+  mixed       | " \t "
+}
+
+data CellStyle { before: Padding, after: Padding, is_quoted: Bool }
+
+fn CellStyle.write(self, cell: Str) -> Text {
+  needs_quotes = cell.has(',') or cell.has('"') or cell.has('\n')
+  written = if @is_quoted or needs_quotes {
+    "\"" + cell.replace("\"", "\"\"") + "\""
+  } else {
+    "{cell}"
+  }
+
+  "{@before.text}{written}{@after.text}"
+}
+
+table Other | heading: Str | cell: Str {
+  name      | "name"       | "Smith, Ann"
+  note      | "note"       | "a 5\" pipe,\nbent"
+  date      | "date"       | "2020-01-01"
+  unnamed   | ""           | ""
+}
+
+type Others = List<Other> where it.size <= 4
+type Place = Int where 0 <= it <= 6
+
+test "other columns, their order, quotes and spaces never change what's read" (
+  others: Others,
+  places: [Place; 3],
+  styles: [CellStyle; 5],
+) {
+  var columns: List<List<Text>> = others.map(other => [other.heading, other.cell, other.cell])
+  needed: List<List<Text>> = [
+    ["transaction_id", "t1", "a, \"b\""],
+    ["reason_code", "13.1", "10.4"],
+    ["filing_date", "2026-03-01", "2026-03-02"],
+  ]
+  for i, column in needed { columns.insert(places[i] % (columns.size + 1), column) }
+
+  var sheet = "", cells = 0
+  for row in 0..3 {
+    for i, column in columns {
+      sheet.add(styles[cells % styles.size].write(column[row]))
+      sheet.add(if i + 1 < columns.size { "," } else { "\n" })
+      cells += 1
+    }
+  }
+
+  expect summary(sheet) == "t1|13.1|2026-03-01 a, \"b\"|10.4|2026-03-02"
+}
