@@ -21,10 +21,22 @@ test "a quote that's never closed can't swallow the rows after it" {
   expect parse(sheet) fails csv.ParseError { .. }
 }
 
+test "an unclosed quote that follows a space can't swallow rows either" {
+  sheet = "transaction_id,reason_code,filing_date,note\nt1,13.1,2026-03-01, \"5 inch\nt2,13.1,2026-03-01,\n"
+  expect parse(sheet) fails csv.ParseError { .. }
+}
+
 test "a batch with two filing dates for each row is refused" {
   expect summary(
     "transaction_id,reason_code,filing_date,filing_date\nt1,13.1,2026-03-01,2026-09-01\n"
   ) == "two columns have the same name, on line 1"
+}
+
+test "no column that's needed may be repeated, however it's padded or quoted" {
+  name = each("transaction_id", "reason_code", "filing_date")
+  heading = each("{name}", " {name}\t", " \"{name}\" ")
+  expect summary("{each("", "\u{feff}")}{heading},{header}x,t1,13.1,2026-03-01\n")
+    == "two columns have the same name, on line 1"
 }
 
 test "a spreadsheet's export is read, whatever its other columns and their order" {
