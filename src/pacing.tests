@@ -145,8 +145,10 @@ test "however each request ends, the server gets no more than its rate, and the 
     arrival_times.push(request.at_ms + fate.outward * 100)
     if fate.outcome is :busy {
       asked_at = request.at_ms + (fate.outward + fate.back) * 100 + 1
+
+      // A request may cross with the reply, since the fake network takes up to 1 ms each way.
       expect not exchange.requests.any(
-        other => asked_at < other.at_ms < asked_at + busy_seconds * 1000
+        other => asked_at + 2 < other.at_ms < asked_at + busy_seconds * 1000
       )
     }
   }
