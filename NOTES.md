@@ -1,43 +1,36 @@
 # Notes
 
 ## Open questions about the spec
-1. **Does "no delivery record is held" cover every reason code, or only non-receipt?** The sentence
-   has no condition, so it's applied to every code. The cost is that a sale with nothing to deliver,
-   such as a meal, is always held, even when its window runs from the transaction date.
-2. **What if the delivery is dated before the transaction?** Counting from delivery could then close
-   the window before the cardholder was even charged. A filing that's late from such a delivery, but
-   in time from the transaction date, is held. One that's late from both is rejected, with the deadline
-   from delivery, even if that date is a placeholder such as 0001-01-01. Should both be held, or
-   both rejected, as the spec's words alone would have it?
-3. **What is the acquirer's API?** The spec doesn't give one. README.md has the three requests that
-   were assumed. Their dates are calendar dates, so the acquirer chooses the time zone.
-4. **Where is the acquirer's rate stated?** It's taken to be in the acquirer's terms, and the analyst
-   has to pass it. Runs at the same time don't share a count, so they have to split the rate.
-   Nor does a run know of a Retry-After that an earlier one was given.
-5. **Should a run stop when every lookup goes wrong?** Only a 401 stops it. A server that hangs, or
+1. **Should a run stop when every lookup goes wrong?** Only a 401 stops it. A server that hangs, or
    answers 403, has each row tried and held in turn. A wrong path in ACQUIRER_URL gets only 404s, so
    each row is held as "no rule for this reason code", and the exit code is 0.
-6. **Should a filing date in the future be held?** Today's date isn't consulted, so 2062 typed for
+2. **Should a filing date in the future be held?** Today's date isn't consulted, so 2062 typed for
    2026 is rejected as late.
-7. **May a cell of the batch span lines?** It may, as CSV allows. So a stray quote at the start of one
+3. **May a cell of the batch span lines?** It may, as CSV allows. So a stray quote at the start of one
    row's note, with another at the end of a later one's, makes the rows between them part of that
    note, and they aren't listed.
 
 ## Rules that must always hold
 1. A chargeback filed on the last day of its window is accepted, and one filed a day later is
    rejected, with the right day count and deadline. The exceptions are held: a filing before the
-   transaction, and the case in question 2.
+   transaction, and one that's late only because the delivery is dated before the transaction.
 2. A non-receipt window is counted from delivery, and any other from the transaction date.
-3. A chargeback with no delivery record is held. Nothing is accepted or rejected on facts that are
-   missing or couldn't be fetched.
+3. A chargeback with no delivery record is held, under every reason code. Nothing is accepted or
+   rejected on facts that are missing or couldn't be fetched.
 4. A chargeback is never judged on another transaction's records, or by another code's rule.
 5. Every chargeback in the batch is listed once, in the batch's order.
 6. The acquirer's server never gets requests faster than its stated rate.
 7. What's kept for reuse stays within the memory limit.
 
 ## Other rules
+- The acquirer's API is the one in README.md. Its dates are calendar dates, so the acquirer chooses
+  the time zone.
+- The analyst passes the acquirer's rate. Runs at the same time don't share a count, so they have to
+  split it. Nor does a run know of a Retry-After that an earlier one was given.
 - A non-receipt code is one whose rule says that its window runs from delivery.
 - A chargeback filed before its transaction date is held, since one of the dates must be wrong.
+- If the delivery is dated before the transaction, a non-receipt filing that's late from both dates
+  is rejected, with the deadline from delivery, even if that date is a placeholder such as 0001-01-01.
 - A non-receipt chargeback filed before the goods arrived isn't late, so it's accepted.
 - A chargeback whose reason code has no rule is held, and its records aren't fetched.
 - One invalid row refuses the whole batch before any request, and the message gives its line. Columns
