@@ -33,6 +33,14 @@ pub fn body_at(path: Str) -> Text? {
   none
 }
 
+// The same, from a server that has every transaction, each with the dates of t2.
+pub fn body_for_any_id(path: Str) -> Text? {
+  rest = path.strip_prefix("/transactions/") else return body_at(path)
+  id = rest.cut('/').0
+  body = try body_at(path.replace("/{id}/", "/t2/"))
+  body.replace("t2", id)
+}
+
 pub fn reply(status: Int, body: Str = "") -> List<Step> {
   test_peers.response_steps(1, status, body)
 }

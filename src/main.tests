@@ -7,13 +7,19 @@ import ./fake_acquirer
 
 with scenarios
 
-shared type Server { requests: List<PeerRequest> = [] }
+shared type Server { requests: List<PeerRequest> = [], has_every_id: Bool = false }
 
 Server is Peers {
   fn respond(edit self, request: PeerRequest) -> FakeResponse {
     @requests.push(request)
     path = "/" + request.route[1..].join("/")
-    body = fake_acquirer.body_at(path) else return FakeResponse { status: 404 }
+    found = if @has_every_id {
+      fake_acquirer.body_for_any_id(path)
+    } else {
+      fake_acquirer.body_at(path)
+    }
+
+    body = found else return FakeResponse { status: 404 }
     FakeResponse { body }
   }
 }
@@ -205,5 +211,57 @@ test "the cache has no more room than --cache-size gives it" {
     rows = List.filled_by(50, i => "sale{i % 25},13.1,2026-03-02").join("\n")
     expect screen(rows, "--cache-size {size}").exit_code == 0
     expect Peers.requests.size == requests
+  })
+}
+
+// ## Rows that span lines
+
+const noted_header = "transaction_id,reason_code,filing_date,note"
+
+test "a batch is refused if two stray quotes would hide chargebacks" {
+  with_tool(() => {
+    (sheet, line) = each(
+      (
+        "{noted_header}\nt1,13.1,2026-03-20,\"box was empty\nt2,13.1,2026-04-15,no reply\n"
+          + "t3,13.1,2026-03-20,screen is 15\"\n",
+        2,
+      ),
+      (
+        "{noted_header}\r\nt1,13.1, 2026-03-20 , \"box was empty\r\n"
+          + "t2,13.1, 2026-04-15 ,screen is 15\"\r\n",
+        2,
+      ),
+      (
+        "{noted_header}\nt1,13.1,2026-03-20,\"Called twice.\nNo reply.\"\n"
+          + "t2,13.1,2026-04-15,\"\nt3,13.1,2026-03-20,\"\n",
+        4,
+      ),
+      (
+        "note,{batch_header}\"box was empty,t1,13.1,2026-03-20\n"
+          + "screen is 15\",t2,13.1,2026-04-15\n",
+        2,
+      ),
+    )
+    expect run_command("--rate 20", input: sheet) == refusal(
+      "the batch is invalid: a quote may be stray, since several lines look like chargebacks"
+        + " in the row that begins on line {line}"
+    )
+    expect Peers.requests.is_empty()
+  })
+}
+
+test "a real note may span lines" {
+  with_tool(() => {
+    Peers.has_every_id = true
+    note = "\"Called twice.\nNo reply, so filed.\""
+    sheet = each(
+      "{noted_header}\nt1,13.1,2026-03-20,{note}\nt2,13.1,2026-04-15,\n",
+      "note,{batch_header}{note},t1,13.1,2026-03-20\n,t2,13.1,2026-04-15\n",
+    )
+    expect run_command("--rate 20", input: sheet) == CommandResult {
+      stdout: report_header
+        + "t1,13.1,2026-03-20,accepted,,,\n"
+        + "t2,13.1,2026-04-15,rejected,31,2026-04-14,late from the delivery on 2026-03-15\n",
+    }
   })
 }
