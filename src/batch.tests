@@ -126,3 +126,59 @@ test "other columns, their order, quotes and spaces never change what's read" (
 
   expect summary(sheet) == "t1|13.1|2026-03-01 a, \"b\"|10.4|2026-03-02"
 }
+
+// ## Any notes
+
+// A pair of stray quotes has some rows between the two that have the quotes.
+type Stretch = blank_line | short_note | long_note | stray_quotes(between: FewRows)
+type FewRows = Int where 0 <= it <= 3
+type Stretches = List<Stretch> where it.size <= 6
+
+// Returns the note of each chargeback, as it's written in the batch.
+fn Stretch.notes(self) -> List<Text> {
+  match self {
+    :blank_line => []
+    :short_note => ["\"a 5\"\" pipe, bent\""]
+    :long_note => ["\"Called twice.\n\n2026-03-01,2026-03-02\nNo reply, so filed.\""]
+    :stray_quotes(between) => {
+      var notes: List<Text> = ["\"box was empty"]
+      notes.grow_by(between, "no reply")
+      notes.push("screen is 15\"")
+      notes
+    }
+  }
+}
+
+data Layout { note_at: Place, date_at: Place, padding: Padding, has_times: Bool, is_crlf: Bool }
+
+fn Layout.row(self, id: Str, code: Str, date: Str, note: Str) -> Text {
+  var cells: List<Text> = [id, code]
+  cells.insert(@date_at % 3, date)
+  cells.insert(@note_at % 4, note)
+  cells.map(cell => "{@padding.text}{cell}{@padding.text}").join(",") + "\n"
+}
+
+test "every chargeback is read, or the batch is refused at its first stray quote" (
+  stretches: Stretches,
+  layout: Layout,
+) {
+  date = if layout.has_times { "2026-03-20 00:00:00" } else { "2026-03-20" }
+  var sheet = layout.row("transaction_id", "reason_code", "filing_date", "note")
+  var written = List<Text>(), stray_lines = List<Int>()
+  for stretch in stretches {
+    if stretch is :blank_line { sheet.add("\n") }
+    if stretch is :stray_quotes(_) { stray_lines.push(sheet.lines().size + 1) }
+    for note in stretch.notes() {
+      id = "t{written.size}"
+      sheet.add(layout.row(id, "13.1", date, note))
+      written.push("{id}|13.1|2026-03-20")
+    }
+  }
+
+  outcome = summary(sheet.replace("\n", if layout.is_crlf { "\r\n" } else { "\n" }))
+  if stray_lines.first() is some(line) {
+    expect outcome.starts_with("a quote may be stray") and outcome.ends_with(" line {line}")
+  } else {
+    expect outcome == written.join(" ")
+  }
+}
