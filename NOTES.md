@@ -6,9 +6,6 @@
    each row is held as "no rule for this reason code", and the exit code is 0.
 2. **Should a filing date in the future be held?** Today's date isn't consulted, so 2062 typed for
    2026 is rejected as late.
-3. **May a cell of the batch span lines?** It may, as CSV allows. So a stray quote at the start of one
-   row's note, with another at the end of a later one's, makes the rows between them part of that
-   note, and they aren't listed.
 
 ## Rules that must always hold
 1. A chargeback filed on the last day of its window is accepted, and one filed a day later is
@@ -36,6 +33,8 @@
 - One invalid row refuses the whole batch before any request, and the message gives its line. Columns
   may be in any order, other columns are ignored, and so are spaces around a cell. Only the three
   that are needed must have names of their own.
+- The rule on stray quotes in README.md covers the header too. If it applies to a later row that's
+  invalid anyway, the message is about the stray quote, unless that quote is never closed.
 - Ids and codes are compared exactly, with their case and leading zeros.
 - A request gets up to three tries of 10 s each, so a server that hangs costs about 30 s a chargeback,
   or about a minute at `--rate 1`. A try that has begun is seen through, even if its row is already

@@ -71,6 +71,41 @@ test "a batch needs its header" {
   expect parse(each("", "t1,13.1,2026-03-01\n")) fails csv.RecordError { .. }
 }
 
+// ## Stray quotes
+
+const noted_header = "transaction_id,reason_code,filing_date,note\n"
+const stray_pair = "t1,13.1,2026-03-01,\"empty\nt2,13.1,2026-03-01,15\"\n"
+
+test "a note's line is no chargeback without the header's cells and a valid date" {
+  line = each("a,b,2026-03-02", "a,b,2026-03-02,c,d", "a,b,2026-02-30,c", "a,2026-03-02,b,c")
+  expect summary("{noted_header}t1,13.1,2026-03-01,\"Called.\n{line}\nNo reply.\"\n")
+    == "t1|13.1|2026-03-01"
+}
+
+test "the two lines that look like chargebacks needn't include the row's first" {
+  sheet =
+    "{noted_header}t0,13.1,2026-03-01,\"wet, torn\nt1,13.1,2026-03-01,\nt2,13.1,2026-03-01,15\""
+  expect parse(sheet) fails StrayQuote { line: 2 }
+}
+
+test "a stray quote in the header can't hide chargebacks" {
+  sheet = "{noted_header.replace("note", "\"note")}t1,13.1,2026-03-01,\nt2,13.1,2026-03-01,15\"\n"
+  expect parse(sheet) fails StrayQuote { line: 1 }
+}
+
+test "a stray quote is blamed even if it also makes its row invalid" {
+  last_line = each("t2,13.1,2026-03-01,15\" screen", "t2\",13.1,2026-03-01,")
+  expect parse("{noted_header}t1,13.1,2026-03-01,\"empty\n{last_line}\n") fails StrayQuote {
+    line: 2,
+  }
+}
+
+test "of a stray quote and another invalid row, the first is reported" {
+  invalid = each("t0,13.1,soon,\n", "t0,13.1\n")
+  expect summary("{noted_header}{invalid}{stray_pair}") == summary("{noted_header}{invalid}")
+  expect parse("{noted_header}{stray_pair}{invalid}") fails StrayQuote { line: 2 }
+}
+
 // ## Any way of laying out a batch
 
 table Padding | text: Str {
