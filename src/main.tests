@@ -1,18 +1,21 @@
 // These tests run the real main against a fake acquirer, on a simulated network and clock.
 import server/scenarios {
-  Behavior, CommandResult, FakeResponse, PeerRequest, Peers, peer_address, run_command, set_peer,
-  set_peer_behavior, start_command, write_file,
+  Behavior, CommandResult, FakeResponse, PeerRequest, Peers, move_clock, peer_address, run_command,
+  set_peer, set_peer_behavior, start_command, wait, write_file,
 }
+import time
 import ./fake_acquirer
 
 with scenarios
 
 shared type Server { requests: List<PeerRequest> = [], has_every_id: Bool = false }
 
+fn path_of(request: PeerRequest) -> Text { "/" + request.route[1..].join("/") }
+
 Server is Peers {
   fn respond(edit self, request: PeerRequest) -> FakeResponse {
     @requests.push(request)
-    path = "/" + request.route[1..].join("/")
+    path = path_of(request)
     found = if @has_every_id {
       fake_acquirer.body_for_any_id(path)
     } else {
@@ -25,6 +28,8 @@ Server is Peers {
 }
 
 with Peers = Server {}
+
+fn requested_paths() -> List<Text> { Peers.requests.map(path_of) }
 
 fn with_tool(scene: fn()) {
   variables: [Str] = ["ACQUIRER_URL={peer_address("acquirer")}"]
@@ -263,5 +268,46 @@ test "a real note may span lines" {
         + "t1,13.1,2026-03-20,accepted,,,\n"
         + "t2,13.1,2026-04-15,rejected,31,2026-04-14,late from the delivery on 2026-03-15\n",
     }
+  })
+}
+
+// ## Filing dates in the future
+
+fn set_clock(timestamp: Str) {
+  moment = time.parse(timestamp) else panic("a test's time is valid")
+  move_clock(moment - Clock.now())
+}
+
+const rows_around_tomorrow = "t1,13.1,2026-04-14\nt2,13.1,2026-04-15\nt3,99,2062-03-20"
+
+test "a chargeback that's dated later than tomorrow is held, and needs no request" {
+  with_tool(() => {
+    Peers.has_every_id = true
+    set_clock("2026-04-13T23:59:00Z")
+    expect screen(rows_around_tomorrow) == CommandResult {
+      stdout: report_header
+        + "t1,13.1,2026-04-14,accepted,,,\n"
+        + "t2,13.1,2026-04-15,held,,,filed in the future\n"
+        + "t3,99,2062-03-20,held,,,filed in the future\n",
+    }
+
+    expect requested_paths().sorted()
+      == ["/reason-codes/13.1", "/transactions/t1/authorization", "/transactions/t1/delivery"]
+
+    wait(2m)
+    expect screen(rows_around_tomorrow).stdout.lines()[2]
+      == "t2,13.1,2026-04-15,rejected,31,2026-04-14,late from the delivery on 2026-03-15"
+  })
+}
+
+test "the date is the one when the run starts, even if the batch comes after midnight" {
+  with_tool(() => {
+    set_clock("2026-04-13T23:59:00Z")
+    process = start_command("--rate 100")
+    wait(2m)
+    process.type_text("{batch_header}t2,13.1,2026-04-15\n")
+    process.close_input()
+    expect process.wait_for_exit(1m) == 0
+    expect process.stdout() == "{report_header}t2,13.1,2026-04-15,held,,,filed in the future\n"
   })
 }
