@@ -311,3 +311,34 @@ test "the date is the one when the run starts, even if the batch comes after mid
     expect process.stdout() == "{report_header}t2,13.1,2026-04-15,held,,,filed in the future\n"
   })
 }
+
+type MinuteOfDay = Int where 0 <= it < 1440
+type DaysAhead = Int where -3 <= it <= 20_000
+data Filing { days_ahead: DaysAhead, has_rule: Bool }
+type Filings = List<Filing> where it.size <= 4
+
+test "a row is held as filed in the future, with no request, just if it's dated after tomorrow" (
+  minute: MinuteOfDay,
+  filings: Filings,
+) {
+  with_tool(() => {
+    Peers.has_every_id = true
+    set_clock("2026-12-31T{(minute / 60).zero_pad(2)}:{(minute % 60).zero_pad(2)}:00Z")
+    rows = List.filled_by(filings.size, i => {
+      date = time.Date.of(2026, 12, 31)?.plus_days(filings[i].days_ahead) else panic("it's a date")
+      "t{i},{if filings[i].has_rule { "13.1" } else { "99" }},{date}"
+    })
+
+    run = screen(rows.join("\n"))
+    listed = run.stdout.lines()
+    expect run.exit_code == 0 and listed.size == 1 + rows.size
+    for i, filing in filings {
+      is_future = filing.days_ahead > 1
+      expect (listed[1 + i] == "{rows[i]},held,,,filed in the future") == is_future
+      expect requested_paths().has("/transactions/t{i}/delivery")
+        == (filing.has_rule and not is_future)
+    }
+
+    expect Peers.requests.is_empty() == filings.all(filing => filing.days_ahead > 1)
+  })
+}
