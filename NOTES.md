@@ -4,13 +4,12 @@
 1. **Should a run stop when every lookup goes wrong?** Only a 401 stops it. A server that hangs, or
    answers 403, has each row tried and held in turn. A wrong path in ACQUIRER_URL gets only 404s, so
    each row is held as "no rule for this reason code", and the exit code is 0.
-2. **Should a filing date in the future be held?** Today's date isn't consulted, so 2062 typed for
-   2026 is rejected as late.
 
 ## Rules that must always hold
 1. A chargeback filed on the last day of its window is accepted, and one filed a day later is
-   rejected, with the right day count and deadline. The exceptions are held: a filing before the
-   transaction, and one that's late only because the delivery is dated before the transaction.
+   rejected, with the right day count and deadline. The exceptions are held: a filing in the future,
+   one before the transaction, and one that's late only because the delivery is dated before the
+   transaction.
 2. A non-receipt window is counted from delivery, and any other from the transaction date.
 3. A chargeback with no delivery record is held, under every reason code. Nothing is accepted or
    rejected on facts that are missing or couldn't be fetched.
@@ -18,6 +17,7 @@
 5. Every chargeback in the batch is listed once, in the batch's order.
 6. The acquirer's server never gets requests faster than its stated rate.
 7. What's kept for reuse stays within the memory limit.
+8. A chargeback that's dated later than tomorrow is never accepted or rejected.
 
 ## Other rules
 - The acquirer's API is the one in README.md. Its dates are calendar dates, so the acquirer chooses

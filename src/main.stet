@@ -8,6 +8,7 @@ import error
 import io
 import settings
 import system
+import time { Date }
 import web
 import ./acquirer { Acquirer }
 import ./batch
@@ -41,6 +42,8 @@ fn connect(rate: acquirer.Rate) -> Acquirer {
 
   acquirer.at(url, rate, auth)
 }
+
+fn today_in_utc() -> Date { time.date(Clock.now()) }
 
 fn parse_size(text: Str) -> Size? { Size.of(try settings.SizeBase.binary.parse_size(text)) }
 
@@ -117,6 +120,16 @@ fn run(options: Options) {
   claim after screen_and_print(_, _) returned _ { pacing.settle called }
   claim after screen_and_print(_, _) failed _ { pacing.settle called }
 
+  // **No decision on a date that hasn't come.** The date is read once, before the batch is. Nothing
+  // that's dated later than the day after it is listed as accepted or rejected.
+  claim today_in_utc.calls.size <= 1
+  claim before read_batch(_) { today_in_utc called }
+  claim before Screener.screen(screening, _) { today_in_utc returned screening.today }
+  claim before report.row(listed, verdict) {
+    verdict is :held(_)
+      or any today_in_utc returned today { time.days_between(today, listed.filing_date) <= 1 }
+  }
+
   // There's one report, and it's on the whole batch.
   claim screen_and_print.calls.size <= 1
   claim never uses Stdout except [screen_and_print]
@@ -124,12 +137,13 @@ fn run(options: Options) {
     any batch.parse(_) returned parsed { parsed == chargebacks }
   }
 
+  today = today_in_utc()
   cache_bytes = parse_size(options.cache_size)
     else fail Failure.not_started("--cache-size must be a size, such as 512K or 16M")
   chargebacks = read_batch(options.file)
   rate = acquirer.Rate { requests: options.rate, period: options.per }
   server = connect(rate) catch e { fail Failure.not_started("{e}") }
-  var screening = Screener.new(server, chargebacks, cache_bytes)
+  var screening = Screener.new(server, chargebacks, cache_bytes, today)
   with pacing.Recent = pacing.RecentRequests.new(rate), web.Http = pacing.PacedHttp {} {
     unanswered = screen_and_print(edit screening, chargebacks) catch failure {
       pacing.settle()

@@ -275,7 +275,9 @@ test "a real note may span lines" {
 
 fn set_clock(timestamp: Str) {
   moment = time.parse(timestamp) else panic("a test's time is valid")
-  move_clock(moment - Clock.now())
+
+  // The clock moves by whole milliseconds, and mustn't stop just short of a midnight.
+  move_clock(Duration.from_ms((moment - Clock.now()).micros().ceil_div(1000)))
 }
 
 const rows_around_tomorrow = "t1,13.1,2026-04-14\nt2,13.1,2026-04-15\nt3,99,2062-03-20"

@@ -29,6 +29,7 @@ pub fn row(chargeback: Chargeback, verdict: Verdict) -> Text {
 
 fn explain(reason: HoldReason) -> Text {
   match reason {
+    :filed_in_future => "filed in the future"
     :unknown_reason_code => "no rule for this reason code"
     :lookup_failed(message) => message
     :no_authorization => "no authorization record"

@@ -1,20 +1,33 @@
 // Gathers the facts about a chargeback, from the cache or the acquirer, and has it judged.
+import time { Date }
 import ./acquirer { Acquirer }
 import ./lookup_cache { LookupCache, RuleAnswer }
 import ./verdicts { Chargeback, Records, Rule, Verdict }
 
 // Records are kept only for the transactions in `repeated_ids`. Any others would never be asked for
 // again, and would push useful ones out of the cache.
-pub type Screener { acquirer: Acquirer, cache: LookupCache, repeated_ids: Set<Text> }
-  claim every method { @cache.max_bytes() == old @cache.max_bytes() }
+pub type Screener {
+  acquirer: Acquirer,
+  cache: LookupCache,
+  repeated_ids: Set<Text>,
+  pub readonly today: Date,
+}
+  claim every method {
+    @cache.max_bytes() == old @cache.max_bytes() and @today == old @today
+  }
 
 pub spec fn Screener.cache_limit(self) -> Int { @cache.max_bytes() }
 
 // The acquirer wants another token, so there's no use in screening anything else.
 pub data Unauthorized {}
 
-pub fn Screener.new(take acquirer: Acquirer, batch: [Chargeback], cache_bytes: Size) -> Screener {
-  claim result.cache_limit() == cache_bytes
+pub fn Screener.new(
+  take acquirer: Acquirer,
+  batch: [Chargeback],
+  cache_bytes: Size,
+  today: Date,
+) -> Screener {
+  claim result.cache_limit() == cache_bytes and result.today == today
 
   // The cache starts empty.
   claim every code: Text {
@@ -23,7 +36,12 @@ pub fn Screener.new(take acquirer: Acquirer, batch: [Chargeback], cache_bytes: S
 
   claim every records: Records { not result.cache.has_records(records) }
 
-  Screener { acquirer, cache: LookupCache.new(cache_bytes), repeated_ids: repeated_ids(batch) }
+  Screener {
+    acquirer,
+    cache: LookupCache.new(cache_bytes),
+    repeated_ids: repeated_ids(batch),
+    today,
+  }
 }
 
 // Returns the ids of the transactions that are disputed more than once.
@@ -49,17 +67,29 @@ spec fn is_known_records(cache: LookupCache, records: Records) -> Bool {
 
 spec fn has_lookup_failed() -> Bool { Acquirer.rule failed _ or Acquirer.records failed _ }
 
+spec fn has_asked_acquirer() -> Bool { Acquirer.rule called or Acquirer.records called }
+
+spec fn is_after_tomorrow(date: Date, today: Date) -> Bool {
+  time.epoch_day(date) > time.epoch_day(today) + 1
+}
+
 // A failed lookup isn't remembered, so the next chargeback that needs it tries again.
 pub fn Screener.screen(edit self, chargeback: Chargeback) -> Verdict {
   // **The verdict.** It's the one that `judge` gave this chargeback, or a hold for a true reason.
   claim if succeeds {
     match result {
+      :held(:filed_in_future) => is_after_tomorrow(chargeback.filing_date, @today)
       :held(:lookup_failed(_)) => has_lookup_failed()
       :held(:unknown_reason_code) => is_known_rule(old @cache, chargeback.reason_code, none)
       else => any verdicts.judge(judged, _, _) returned verdict {
         judged == chargeback and verdict == result
       }
     }
+  }
+
+  // **A date that hasn't come.** It's held before any other reason, and needs no request.
+  claim if is_after_tomorrow(chargeback.filing_date, @today) {
+    succeeds and result is :held(:filed_in_future) and not has_asked_acquirer()
   }
 
   // **The facts.** A chargeback is only judged on answers that were just fetched, or were kept.
@@ -85,6 +115,8 @@ pub fn Screener.screen(edit self, chargeback: Chargeback) -> Verdict {
   claim every records: Records {
     if @cache.has_records(records) { is_known_records(old @cache, records) }
   }
+
+  if verdicts.is_filed_in_future(chargeback, @today) { return :held(:filed_in_future) }
 
   @look_up_and_judge(chargeback) catch failure {
     match failure {

@@ -25,7 +25,7 @@ fn summary(verdict: Verdict) -> Text {
 fn screen_all(batch: [Chargeback], cache_bytes: Size) -> List<Text> {
   {
     server = acquirer.at(fake_acquirer.url, acquirer.Rate { requests: 100, period: 1s })
-    var screener = Screener.new(server, batch, cache_bytes)
+    var screener = Screener.new(server, batch, cache_bytes, today: day_of_2026(364))
     batch.map(chargeback => summary(screener.screen(chargeback)))
   } catch _ {
     panic("the URL is valid, and the server needs no token")

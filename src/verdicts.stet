@@ -23,12 +23,18 @@ pub type Verdict = accepted | rejected(Lateness) | held(HoldReason)
 pub data Lateness { runs_from: WindowStart, start: Date, days: Int, deadline: Date }
 
 pub type HoldReason =
+  | filed_in_future
   | unknown_reason_code
   | lookup_failed(Text)
   | no_authorization
   | no_delivery
   | filed_before_transaction
   | delivered_before_transaction
+
+// `today` is the date in UTC. Tomorrow is allowed, since it has already begun in some time zones.
+pub fn is_filed_in_future(chargeback: Chargeback, today: Date) -> Bool {
+  time.days_between(today, chargeback.filing_date) > 1
+}
 
 // The spec's wording: a window of n days admits a filing on the start date plus n, and no later.
 spec fn is_in_time(filed: Date, start: Date, window_days: Int) -> Bool {

@@ -24,7 +24,7 @@ def days(count):
 def dates_of(transaction):
     """Returns the transaction date, and the delivery date or None."""
     number = int(transaction)
-    bought = datetime.date(2027, 9, 1) + days(number % 400)
+    bought = datetime.date(2023, 9, 1) + days(number % 400)
     return bought, None if number % 11 == 0 else bought + days(number % 23)
 
 
