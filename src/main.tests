@@ -8,7 +8,11 @@ import ./fake_acquirer
 
 with scenarios
 
-shared type Server { requests: List<PeerRequest> = [], has_every_id: Bool = false }
+shared type Server {
+  requests: List<PeerRequest> = [],
+  has_every_id: Bool = false,
+  only_answered_id: Text? = none,
+}
 
 fn path_of(request: PeerRequest) -> Text { "/" + request.route[1..].join("/") }
 
@@ -16,6 +20,12 @@ Server is Peers {
   fn respond(edit self, request: PeerRequest) -> FakeResponse {
     @requests.push(request)
     path = path_of(request)
+    if @only_answered_id is some(id)
+        and path.starts_with("/transactions/")
+        and not path.contains("/{id}/") {
+      return FakeResponse { delay_ms: 3_600_000 }
+    }
+
     found = if @has_every_id {
       fake_acquirer.body_for_any_id(path)
     } else {
@@ -342,5 +352,30 @@ test "a row is held as filed in the future, with no request, just if it's dated 
     }
 
     expect Peers.requests.is_empty() == filings.all(filing => filing.days_ahead > 1)
+  })
+}
+
+// ## A server that stops answering
+
+const not_looked_up = `held,,,"not looked up, because the acquirer stopped answering"`
+
+test "after five timeouts in a row, the rest are held without a request" {
+  with_tool(() => {
+    Peers.has_every_id = true
+    Peers.only_answered_id = "t5"
+    rows = List.filled_by(12, i => "t{i + 1},13.1,2026-03-20")
+    run = screen(rows.join("\n"))
+    listed = run.stdout.lines()
+    expect listed.size == 13
+    for number in [1, 2, 3, 4, 6, 7, 8, 9, 10] {
+      expect listed[number].starts_with("{rows[number - 1]},held,,,can't get the ")
+      expect listed[number].ends_with(" record: no response arrived in time")
+    }
+
+    expect listed[5] == "{rows[4]},accepted,,,"
+    expect listed[11..] == ["{rows[10]},{not_looked_up}", "{rows[11]},{not_looked_up}"]
+    expect not requested_paths().any(path => path.contains("t11") or path.contains("t12"))
+    expect run.exit_code == 1
+    expect run.stderr.ends_with("screen-chargebacks: 11 of 12 held because a lookup failed\n")
   })
 }
