@@ -1,7 +1,9 @@
 import client
 import fake_net
+import test_peers { Step }
 import time { Date }
 import ./fake_acquirer { Exchange, healthy_reply, reply, serve }
+import ./report
 
 with fake_net, Http = client.new_pool(quiet: true)
 
@@ -22,14 +24,18 @@ fn summary(verdict: Verdict) -> Text {
   }
 }
 
-fn screen_all(batch: [Chargeback], cache_bytes: Size) -> List<Text> {
+fn verdicts_on(batch: [Chargeback], cache_bytes: Size) -> List<Verdict> {
   {
     server = acquirer.at(fake_acquirer.url, acquirer.Rate { requests: 100, period: 1s })
     var screener = Screener.new(server, batch, cache_bytes, today: day_of_2026(364))
-    batch.map(chargeback => summary(screener.screen(chargeback)))
+    batch.map(chargeback => screener.screen(chargeback))
   } catch _ {
     panic("the URL is valid, and the server needs no token")
   }
+}
+
+fn screen_all(batch: [Chargeback], cache_bytes: Size) -> List<Text> {
+  verdicts_on(batch, cache_bytes).map(summary)
 }
 
 fn count_requests(exchange: Exchange<List<Text>>, path: Str) -> Int {
@@ -105,4 +111,97 @@ test "a batch matches the model, whatever the cache has room for" (
 ) {
   batch = disputes.map(dispute => filing(dispute.sale.id, dispute.reason.code, dispute.day))
   expect serve(healthy_reply, () => screen_all(batch, cache_bytes)).result == disputes.map(expected)
+}
+
+// ## A server that stops answering
+
+const not_looked_up = "not looked up, because the acquirer stopped answering"
+
+fn report_rows(batch: [Chargeback]) -> List<Text> {
+  given = verdicts_on(batch, 1 << 20)
+  List.filled_by(batch.size, i => report.row(batch[i], given[i]))
+}
+
+test "connections that time out count too" {
+  batch = List.filled_by(7, i => filing("t{i}", "13.1", 20))
+  rows = serve(healthy_reply, () => report_rows(batch), connect_ms: [0, 60_000]).result
+  expect rows[..5].all(row => row.contains("it wasn't sent, because its timeout"))
+  expect rows[5..].all(row => row.contains(not_looked_up))
+}
+
+// What becomes of a chargeback while the server is still being asked, and what its row then says.
+table Fate        | is_timeout: Bool | says: Str {
+  silent_rule     | true             | "no response arrived in time"
+  silent_records  | true             | "no response arrived in time"
+  stalled_body    | true             | "the call's timeout (10 s by default) ran out"
+  answered        | false            | "accepted"
+  repeated        | false            | "accepted"
+  no_rule         | false            | "no rule for this reason code"
+  in_the_future   | false            | "filed in the future"
+  forbidden       | false            | "403"
+  gateway_gave_up | false            | "504"
+  reset           | false            | "closed or reset"
+  cut_short       | false            | "closed or broken"
+}
+
+// The id or the code that a request has says which row it's for, and what's to become of it.
+fn Fate.chargeback(self, number: Int) -> Chargeback {
+  tag = "{@name}-{number}-"
+  match self {
+    :silent_rule | :no_rule => filing(tag, tag, 80)
+    :repeated => filing("t2", "13.1", 80)
+    :in_the_future => filing(tag, "13.1", 366)
+    else => filing(tag, "13.1", 80)
+  }
+}
+
+fn fated_reply(path: Str) -> List<Step> {
+  half_a_body = test_peers.send(1, "HTTP/1.1 200 OK\r\ncontent-length: 99\r\n\r\n\{")
+  match Fate.all.first_where(fate => path.contains("/{fate.name}-")) else Fate.answered {
+    :silent_rule | :silent_records => []
+    :stalled_body => [half_a_body]
+    :cut_short => [half_a_body, Step { action: :close }]
+    :reset => [Step { action: :reset }]
+    :forbidden => reply(403)
+    :gateway_gave_up => reply(504)
+    else => if fake_acquirer.body_for_any_id(path) is some(body) {
+      reply(200, body)
+    } else {
+      reply(404)
+    }
+  }
+}
+
+type StreakLength = Int where 1 <= it <= 6
+data Streak { fate: Fate, length: StreakLength }
+type Streaks = List<Streak> where it.size <= 5
+
+fn check_giving_up(fates: [Fate]) {
+  batch = List.filled_by(fates.size, i => fates[i].chargeback(i))
+  exchange = serve(fated_reply, () => report_rows(batch))
+  last_asked = List
+    .filled_by(fates.size, i => i)
+    .find_where(i => i >= 4 and fates[i - 4..i + 1].all(fate => fate.is_timeout))
+  for i, row in exchange.result {
+    is_skipped = last_asked is some(last) and i > last and fates[i] is not :in_the_future
+    expect row.contains(if is_skipped { not_looked_up } else { fates[i].says })
+  }
+
+  if last_asked is some(last) {
+    expect exchange.requests.last() is some(request) and request.path.contains("-{last}-")
+  }
+}
+
+test "the server is asked until five rows in a row have timed out, and never after" (
+  streaks: Streaks,
+) {
+  check_giving_up(streaks.flat_map(streak => List.filled(streak.length, streak.fate)))
+}
+
+test "any other outcome starts the count again, and none ends the giving up" {
+  four = List.filled(4, Fate.silent_records)
+  fate = each(Fate.all)
+  check_giving_up(
+    [Fate.repeated] + four + [fate] + four + [:stalled_body, fate, :repeated, :answered]
+  )
 }
