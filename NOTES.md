@@ -1,9 +1,7 @@
 # Notes
 
 ## Open questions about the spec
-1. **Should a run stop when every lookup goes wrong?** Only a 401 stops it. A server that hangs, or
-   answers 403, has each row tried and held in turn. A wrong path in ACQUIRER_URL gets only 404s, so
-   each row is held as "no rule for this reason code", and the exit code is 0.
+None.
 
 ## Rules that must always hold
 1. A chargeback filed on the last day of its window is accepted, and one filed a day later is
@@ -18,6 +16,7 @@
 6. The acquirer's server never gets requests faster than its stated rate.
 7. What's kept for reuse stays within the memory limit.
 8. A chargeback that's dated later than tomorrow is never accepted or rejected.
+9. Giving up on the server never accepts or rejects anything.
 
 ## Other rules
 - The acquirer's API is the one in README.md. Its dates are calendar dates, so the acquirer chooses
@@ -39,6 +38,10 @@
 - A request gets up to three tries of 10 s each, so a server that hangs costs about 30 s a chargeback,
   or about a minute at `--rate 1`. A try that has begun is seen through, even if its row is already
   sure to be held.
+- A row counts toward giving up if the reason that it's held for is a timeout: while connecting, or
+  waiting for the response or the rest of its body. A 408 or a 504 is an answer, so it starts the count
+  again, as does a row that needs no request. After giving up, the cache isn't used either.
+- A server that answers 403 has each row tried and held in turn.
 - A Retry-After is obeyed for up to a day, and then the request is tried again if it has a try left.
   With a 429 or a 503 it pauses every request, and with another status only that request's retry.
 - Requests are evenly spaced, about a tenth slower than the rate, and a run waits one gap before its

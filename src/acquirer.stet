@@ -26,9 +26,9 @@ pub fn Rate.gap(self) -> Period {
   @period.micros().ceil_div(@requests) * 1us
 }
 
-// `:no_answer` concerns one lookup, and says what went wrong. After `:unauthorized`, no other
-// lookup would work either.
-pub type LookupFailure = no_answer(Text) | unauthorized
+// `:timed_out` and `:no_answer` concern one lookup, and say what went wrong. After `:unauthorized`,
+// no other lookup would work either.
+pub type LookupFailure = timed_out(Text) | no_answer(Text) | unauthorized
 
 data Authorization is Json { transaction_id: Text, transaction_date: Date }
 data Delivery is Json { transaction_id: Text, delivery_date: Date }
@@ -139,6 +139,17 @@ fn Acquirer.fetch<T: Json + Owned>(self, subject: Str, path: Url) -> T? {
   @api.get_json<T>(path) catch e {
     if e.source is :peer and e.code == "404" { return none }
     if e.source is :peer and e.code == "401" { fail LookupFailure.unauthorized }
-    fail LookupFailure.no_answer("can't get the {subject}: {e.operator_message()}")
+
+    message = "can't get the {subject}: {e.operator_message()}"
+    if is_timeout(e) { fail LookupFailure.timed_out(message) }
+    fail LookupFailure.no_answer(message)
   }
+}
+
+// The client has a different error for each wait that may time out: for a connection, for the
+// response, and for the rest of its body. Only its words tell the last from a broken connection.
+fn is_timeout(e: error.Error) -> Bool {
+  e.code == "timed_out"
+    or e.cause is :timed_out
+    or e.operator_message().ends_with("{web.Truncation.timed_out.reason()}")
 }

@@ -13,7 +13,7 @@ fn connect() -> Acquirer {
 
 fn failure_text(failure: LookupFailure) -> Text {
   match failure {
-    :no_answer(message) => message
+    :timed_out(message) | :no_answer(message) => message
     :unauthorized => "unauthorized"
   }
 }

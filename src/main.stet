@@ -59,7 +59,7 @@ fn print(text: Str) {
 }
 
 // A large batch takes a while at the acquirer's rate, so each row is printed once it's decided.
-// Returns how many chargebacks were held because a lookup failed.
+// Returns how many chargebacks were held because a lookup failed, or was given up on.
 fn screen_and_print(edit screening: Screener, chargebacks: [Chargeback]) -> Int {
   // **In order.** The nth row is for the nth chargeback, and has the verdict that it was given.
   claim before report.row(listed, verdict) {
@@ -85,7 +85,7 @@ fn screen_and_print(edit screening: Screener, chargebacks: [Chargeback]) -> Int 
   }
 
   claim if succeeds {
-    (result > 0) == Screener.screen returned :held(:lookup_failed(_))
+    (result > 0) == Screener.screen returned :held(:lookup_failed(_) | :not_looked_up)
   }
 
   print(report.header())
@@ -95,7 +95,7 @@ fn screen_and_print(edit screening: Screener, chargebacks: [Chargeback]) -> Int 
       fail Failure.stopped("the report is incomplete: the acquirer needs a valid ACQUIRER_TOKEN")
     }
 
-    if verdict is :held(:lookup_failed(_)) { unanswered += 1 }
+    if verdict is :held(:lookup_failed(_) | :not_looked_up) { unanswered += 1 }
     print(report.row(chargeback, verdict))
   }
 

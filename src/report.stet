@@ -32,6 +32,7 @@ fn explain(reason: HoldReason) -> Text {
     :filed_in_future => "filed in the future"
     :unknown_reason_code => "no rule for this reason code"
     :lookup_failed(message) => message
+    :not_looked_up => "not looked up, because the acquirer stopped answering"
     :no_authorization => "no authorization record"
     :no_delivery => "no delivery record"
     :filed_before_transaction => "filed before the transaction date"

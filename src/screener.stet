@@ -4,6 +4,9 @@ import ./acquirer { Acquirer }
 import ./lookup_cache { LookupCache, RuleAnswer }
 import ./verdicts { Chargeback, Records, Rule, Verdict }
 
+// Once this many chargebacks in a row are held because a request timed out, no more is sent.
+const max_timeouts_in_a_row = 5
+
 // Records are kept only for the transactions in `repeated_ids`. Any others would never be asked for
 // again, and would push useful ones out of the cache.
 pub type Screener {
@@ -11,6 +14,7 @@ pub type Screener {
   cache: LookupCache,
   repeated_ids: Set<Text>,
   pub readonly today: Date,
+  timeouts_in_a_row: Int = 0,
 }
   claim every method {
     @cache.max_bytes() == old @cache.max_bytes() and @today == old @today
@@ -28,6 +32,7 @@ pub fn Screener.new(
   today: Date,
 ) -> Screener {
   claim result.cache_limit() == cache_bytes and result.today == today
+  claim result.timeouts_in_a_row == 0
 
   // The cache starts empty.
   claim every code: Text {
@@ -67,6 +72,10 @@ spec fn is_known_records(cache: LookupCache, records: Records) -> Bool {
 
 spec fn has_lookup_failed() -> Bool { Acquirer.rule failed _ or Acquirer.records failed _ }
 
+spec fn has_timed_out() -> Bool {
+  Acquirer.rule failed :timed_out(_) or Acquirer.records failed :timed_out(_)
+}
+
 spec fn has_asked_acquirer() -> Bool { Acquirer.rule called or Acquirer.records called }
 
 spec fn is_after_tomorrow(date: Date, today: Date) -> Bool {
@@ -80,6 +89,7 @@ pub fn Screener.screen(edit self, chargeback: Chargeback) -> Verdict {
     match result {
       :held(:filed_in_future) => is_after_tomorrow(chargeback.filing_date, @today)
       :held(:lookup_failed(_)) => has_lookup_failed()
+      :held(:not_looked_up) => old @timeouts_in_a_row >= 5
       :held(:unknown_reason_code) => is_known_rule(old @cache, chargeback.reason_code, none)
       else => any verdicts.judge(judged, _, _) returned verdict {
         judged == chargeback and verdict == result
@@ -90,6 +100,17 @@ pub fn Screener.screen(edit self, chargeback: Chargeback) -> Verdict {
   // **A date that hasn't come.** It's held before any other reason, and needs no request.
   claim if is_after_tomorrow(chargeback.filing_date, @today) {
     succeeds and result is :held(:filed_in_future) and not has_asked_acquirer()
+  }
+
+  // **Giving up.** After five timeouts in a row, nothing is looked up, accepted or rejected again.
+  // Until then, any other outcome starts the count again.
+  claim if old @timeouts_in_a_row >= 5 {
+    succeeds
+      and result is :held(:not_looked_up | :filed_in_future)
+      and not has_asked_acquirer()
+      and @timeouts_in_a_row >= 5
+  } else {
+    @timeouts_in_a_row == if has_timed_out() { old @timeouts_in_a_row + 1 } else { 0 }
   }
 
   // **The facts.** A chargeback is only judged on answers that were just fetched, or were kept.
@@ -116,10 +137,20 @@ pub fn Screener.screen(edit self, chargeback: Chargeback) -> Verdict {
     if @cache.has_records(records) { is_known_records(old @cache, records) }
   }
 
-  if verdicts.is_filed_in_future(chargeback, @today) { return :held(:filed_in_future) }
+  is_in_future = verdicts.is_filed_in_future(chargeback, @today)
+  if @timeouts_in_a_row >= max_timeouts_in_a_row {
+    return :held(if is_in_future { :filed_in_future } else { :not_looked_up })
+  }
+
+  earlier_timeouts = replace(edit @timeouts_in_a_row, 0)
+  if is_in_future { return :held(:filed_in_future) }
 
   @look_up_and_judge(chargeback) catch failure {
     match failure {
+      :timed_out(message) => {
+        @timeouts_in_a_row = earlier_timeouts + 1
+        :held(:lookup_failed(message))
+      }
       :no_answer(message) => :held(:lookup_failed(message))
       :unauthorized => fail Unauthorized {}
     }

@@ -26,6 +26,7 @@ pub type HoldReason =
   | filed_in_future
   | unknown_reason_code
   | lookup_failed(Text)
+  | not_looked_up
   | no_authorization
   | no_delivery
   | filed_before_transaction
