@@ -16,6 +16,13 @@ pub StrayQuote is Shown {
 
 // Fails at the first invalid row, so that a damaged file is mended before any of it is screened.
 pub fn parse(text: Str) -> List<Chargeback> {
+  // **None left out.** The result is all that the CSV reader finds in the whole text, in order.
+  claim if succeeds {
+    any csv.decode_with<Chargeback>(given, _, _, _) returned rows {
+      given == text and rows == result
+    }
+  }
+
   options = csv.Options {
     leniency: csv.Leniency { trim_around_quotes: true },
     header_rules: csv.HeaderRules { duplicate_names: :first },

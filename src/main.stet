@@ -48,6 +48,11 @@ fn today_in_utc() -> Date { time.date(Clock.now()) }
 fn parse_size(text: Str) -> Size? { Size.of(try settings.SizeBase.binary.parse_size(text)) }
 
 fn read_batch(file: cli.FileOrDash?) -> List<Chargeback> {
+  // All of the input is parsed.
+  claim before batch.parse(text) {
+    any io.Reader.read_all returned input { text.bytes == input }
+  }
+
   path = if file is some(named) { named.path() } else { none }
   bytes = io.reader_or_stdin(path).read_all() catch e { fail Failure.not_started("{e}") }
   text = bytes.utf8() else fail Failure.not_started("the batch isn't UTF-8")

@@ -31,6 +31,8 @@ def dates_of(transaction):
 def answer(path):
     parts = path.split("/")[1:]
     if parts[0] == "reason-codes":
+        if parts[1] not in RULES:
+            return None
         window, runs_from = RULES[parts[1]]
         return {"code": parts[1], "window_days": window, "runs_from": runs_from}
     bought, delivered = dates_of(parts[1])
@@ -74,9 +76,8 @@ def make_case(rng, transaction_count):
     return [transaction, code, str(filed)] + decision
 
 
-def screen(count, *options):
-    rng = random.Random(count)
-    cases = [make_case(rng, count) for _ in range(count)]
+def report_on(cases, *options):
+    """Screens the chargebacks that the cases begin with, and returns the report's rows."""
     batch = "transaction_id,reason_code,filing_date\n"
     batch += "".join(",".join(case[:3]) + "\n" for case in cases)
     requests.clear()
@@ -85,7 +86,13 @@ def screen(count, *options):
         env={**os.environ, "ACQUIRER_URL": f"http://127.0.0.1:{server.server_port}"},
         input=batch, stdout=subprocess.PIPE, text=True, check=True,
     )
-    assert [row[:6] for row in csv.reader(run.stdout.splitlines()[1:])] == cases
+    return list(csv.reader(run.stdout.splitlines()[1:]))
+
+
+def screen(count, *options):
+    rng = random.Random(count)
+    cases = [make_case(rng, count) for _ in range(count)]
+    assert [row[:6] for row in report_on(cases, *options)] == cases
 
 
 server = http.server.ThreadingHTTPServer(("127.0.0.1", int(os.environ["PORT"])), Acquirer)
@@ -94,6 +101,12 @@ threading.Thread(target=server.serve_forever, daemon=True).start()
 # With room in the cache, nothing is fetched twice.
 screen(int(sys.argv[1]) if len(sys.argv) > 1 else 3000, "--rate", "100000")
 assert max(collections.Counter(path for _, path in requests).values()) == 1
+
+# A large batch is listed whole, and in order.
+held = ["99", "2026-03-20", "held", "", "", "no rule for this reason code"]
+rows = [[f"t{number}", *held] for number in range(1, 20_001)]
+assert report_on(rows, "--rate", "20") == rows
+assert len(requests) == 1
 
 # The rate holds by the real clock.
 start = time.monotonic()
