@@ -12,7 +12,8 @@ None.
 3. A chargeback with no delivery record is held, under every reason code. Nothing is accepted or
    rejected on facts that are missing or couldn't be fetched.
 4. A chargeback is never judged on another transaction's records, or by another code's rule.
-5. Every chargeback in the batch is listed once, in the batch's order.
+5. Every chargeback in the batch is listed once, in the batch's order, however large the batch.
+   README.md gives the limit on finding those that stray quotes hide.
 6. The acquirer's server never gets requests faster than its stated rate.
 7. What's kept for reuse stays within the memory limit.
 8. A chargeback that's dated later than tomorrow is never accepted or rejected.
