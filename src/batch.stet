@@ -1,7 +1,7 @@
 // Reads the analyst's batch of chargebacks.
 import csv
-import scalars
 import system
+import time { Date }
 import ./verdicts { Chargeback }
 
 // The row that begins on this line seems to have taken other chargebacks into one of its cells.
@@ -82,11 +82,23 @@ fn find_stray_quote(text: Str, options: csv.Options) -> StrayQuote? {
   none
 }
 
-// Quotes are ignored, since they're what's in doubt. A date is read as it is in a chargeback.
+// Quotes have no special meaning here, since they're what's in doubt.
 fn looks_like_chargeback(line: Str, headings: [Text]) -> Bool {
   cells = line.split(',').list()
   if cells.size != headings.size { return false }
 
   date_column = headings.find_where(heading => heading.trim() == "filing_date") else return false
-  scalars.date(cells[date_column].trim()) is not none
+  is_date(cells[date_column].trim())
+}
+
+data Dated { date: Date }
+Dated is csv.Csv
+
+// `Date.parse` is too strict for this, since a filing date may also be written with a time of
+// midnight. So this reads the text as the batch's cells are read, but with no quotes around it.
+fn is_date(text: Str) -> Bool {
+  if text.has('"') { return false }
+
+  rows = csv.decode<Dated>("date\n{text}", ',') catch _ { return false }
+  rows.size == 1
 }

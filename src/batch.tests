@@ -82,6 +82,12 @@ test "a note's line is no chargeback without the header's cells and a valid date
     == "t1|13.1|2026-03-01"
 }
 
+test "a date that's blank or in quotes doesn't make a note's line a chargeback" {
+  line = "a,b,{each("", `""2026-03-02""`)},c"
+  expect summary("{noted_header}t1,13.1,2026-03-01,\"Called.\n{line}\nNo reply.\"\n")
+    == "t1|13.1|2026-03-01"
+}
+
 test "the two lines that look like chargebacks needn't include the row's first" {
   sheet =
     "{noted_header}t0,13.1,2026-03-01,\"wet, torn\nt1,13.1,2026-03-01,\nt2,13.1,2026-03-01,15\""
