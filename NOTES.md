@@ -1,23 +1,34 @@
 # Notes
 
 ## Open questions about the spec
-None.
+- Should an id or a code with the report's `'` inside it be carried over? The ticket only excepts one
+  that begins with `'`. But the report also marks a formula after a `;` or a `,`, so the id `a;-b` is
+  printed as `a;'-b`, which is another id. Carrying that would break rules 4 and 12, so it's screened as
+  usual. A `'` that isn't such a mark, as in `O'Brien`, doesn't stop a row from being carried over.
+- Should two stray quotes make the deliveries invalid? The ticket doesn't list them. But they can join
+  one row's id to another row's date, which would break rule 11. So the batch's rule applies there too.
 
 ## Rules that must always hold
 1. A chargeback filed on the last day of its window is accepted, and one filed a day later is
    rejected, with the right day count and deadline. The exceptions are held: a filing in the future,
-   one before the transaction, and one that's late only because the delivery is dated before the
-   transaction.
+   one before the transaction, one that's late only because the delivery is dated before the
+   transaction, and any whose supplied delivery is dated before the transaction.
 2. A non-receipt window is counted from delivery, and any other from the transaction date.
-3. A chargeback with no delivery record is held, under every reason code. Nothing is accepted or
-   rejected on facts that are missing or couldn't be fetched.
+3. A chargeback with no delivery record, the acquirer's or a supplied one, is held, under every reason
+   code. Nothing is accepted or rejected on facts that are missing or couldn't be fetched.
 4. A chargeback is never judged on another transaction's records, or by another code's rule.
 5. Every chargeback in the batch is listed once, in the batch's order, however large the batch.
    README.md gives the limit on finding those that stray quotes hide.
 6. The acquirer's server never gets requests faster than its stated rate.
 7. What's kept for reuse stays within the memory limit.
 8. A chargeback that's dated later than tomorrow is never accepted or rejected.
-9. Giving up on the server never accepts or rejects anything.
+9. Giving up on the server never accepts or rejects anything. After that, decisions are only carried
+   over.
+10. A decision that used a supplied record says so, and is never carried over.
+11. A supplied date never overrides the acquirer's record, stands in for a failed lookup, or is used
+    for another transaction.
+12. If the acquirer's answers haven't changed and no lookup fails, resuming from the program's own
+    report prints just what a fresh run would. A decision from any other valid report is trusted.
 
 ## Other rules
 - The acquirer's API is the one in README.md. Its dates are calendar dates, so the acquirer chooses
@@ -35,13 +46,24 @@ None.
   that are needed must have names of their own.
 - The rule on stray quotes in README.md covers the header too. If it applies to a later row that's
   invalid anyway, the message is about the stray quote, unless that quote is never closed.
+- The deliveries are read as the batch is: a date may have a time of midnight, a row of empty cells is
+  skipped, and the two columns that are needed must have names of their own. `at sale` is in lower case,
+  and differs from every date, even the transaction's.
+- A supplied date changes nothing for a chargeback whose code has no rule, or that has no authorization
+  record. It's held for that reason.
+- An earlier report's cells have to be exact, with no spaces added and dates as 2026-03-15. Other
+  quoting, blank lines and a byte-order mark are fine. A header with no line ending counts as missing.
+- An accepted or rejected row isn't in the program's form if its id or code is blank, or has a control
+  character or an unmarked formula. Nor is a rejection whose deadline is before its start date.
+- ACQUIRER_URL has to be set even if every row is carried over.
 - Ids and codes are compared exactly, with their case and leading zeros.
 - A request gets up to three tries of 10 s each, so a server that hangs costs about 30 s a chargeback,
   or about a minute at `--rate 1`. A try that has begun is seen through, even if its row is already
   sure to be held.
 - A row counts toward giving up if the reason that it's held for is a timeout: while connecting, or
   waiting for the response or the rest of its body. A 408 or a 504 is an answer, so it starts the count
-  again, as does a row that needs no request. After giving up, the cache isn't used either.
+  again, as does a row that needs no request, unless it's carried over. After giving up, the cache
+  isn't used either.
 - A server that answers 403 has each row tried and held in turn.
 - A Retry-After is obeyed for up to a day, and then the request is tried again if it has a try left.
   With a 429 or a 503 it pauses every request, and with another status only that request's retry.
