@@ -1,3 +1,5 @@
+import ./spreadsheet { StrayQuote }
+
 const header = "transaction_id,reason_code,filing_date\n"
 
 fn summary(text: Str) -> Text {
@@ -91,25 +93,24 @@ test "a date that's blank or in quotes doesn't make a note's line a chargeback" 
 test "the two lines that look like chargebacks needn't include the row's first" {
   sheet =
     "{noted_header}t0,13.1,2026-03-01,\"wet, torn\nt1,13.1,2026-03-01,\nt2,13.1,2026-03-01,15\""
-  expect parse(sheet) fails StrayQuote { line: 2 }
+  expect parse(sheet) fails StrayQuote { line: 2, .. }
 }
 
 test "a stray quote in the header can't hide chargebacks" {
   sheet = "{noted_header.replace("note", "\"note")}t1,13.1,2026-03-01,\nt2,13.1,2026-03-01,15\"\n"
-  expect parse(sheet) fails StrayQuote { line: 1 }
+  expect parse(sheet) fails StrayQuote { line: 1, .. }
 }
 
 test "a stray quote is blamed even if it also makes its row invalid" {
   last_line = each("t2,13.1,2026-03-01,15\" screen", "t2\",13.1,2026-03-01,")
-  expect parse("{noted_header}t1,13.1,2026-03-01,\"empty\n{last_line}\n") fails StrayQuote {
-    line: 2,
-  }
+  sheet = "{noted_header}t1,13.1,2026-03-01,\"empty\n{last_line}\n"
+  expect parse(sheet) fails StrayQuote { line: 2, .. }
 }
 
 test "of a stray quote and another invalid row, the first is reported" {
   invalid = each("t0,13.1,soon,\n", "t0,13.1\n")
   expect summary("{noted_header}{invalid}{stray_pair}") == summary("{noted_header}{invalid}")
-  expect parse("{noted_header}{stray_pair}{invalid}") fails StrayQuote { line: 2 }
+  expect parse("{noted_header}{stray_pair}{invalid}") fails StrayQuote { line: 2, .. }
 }
 
 // ## Any way of laying out a batch

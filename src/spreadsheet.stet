@@ -1,0 +1,103 @@
+// Reads a CSV file that an analyst made. Its columns may be in any order, and other columns and the
+// spaces around a cell are ignored.
+import csv
+import system
+import time { Date }
+
+// The row that begins on this line seems to have taken other rows into one of its cells.
+pub data StrayQuote { line: Int, rows_name: Text }
+
+pub StrayQuote is Shown {
+  fn text(self) -> Text {
+    "a quote may be stray, since several lines look like {@rows_name}"
+      + " in the row that begins on line {@line}"
+  }
+}
+
+// How to tell a line that looks like a row: its cell in `date_column` passes `is_date`. Messages
+// call such lines `rows_name`.
+pub data Shape { rows_name: Str, date_column: Str, is_date: fn(Str) -> Bool }
+
+const options = csv.Options {
+  leniency: csv.Leniency { trim_around_quotes: true },
+  header_rules: csv.HeaderRules { duplicate_names: :first },
+  max_row_bytes: system.no_limit,
+}
+
+// Fails at the first invalid row, so that a damaged file is mended before any of it is used.
+pub fn parse<T: csv.Csv + Owned>(text: Str, shape: Shape) -> List<T> {
+  check_header(text, csv.column_names<T>())
+  stray_quote = find_stray_quote(text, shape)
+  records = csv.RecordOptions { trim_cells: true }
+  rows = csv.decode_with<T>(text, options, records: records) catch e {
+    // A stray quote may be what made this row invalid.
+    line = match e {
+      csv.ParseError(problem) => problem.line
+      csv.RecordError(problem) => problem.line
+    }
+
+    if stray_quote is some(stray) and stray.line <= line { fail stray }
+    fail e
+  }
+
+  if stray_quote is some(stray) { fail stray }
+  rows
+}
+
+// Other columns may share a name. If two had one of ours, there'd be no telling which is meant.
+fn check_header(text: Str, needed: [Text]) {
+  var reader = csv.named_line_reader_with(options)
+  for line in text.split('\n') {
+    if reader.add_line("{line}\n") is :invalid(kind) {
+      fail csv.ParseError { line: reader.error_line(), kind }
+    }
+
+    if not reader.names.is_empty() { break }
+  }
+
+  for name in needed {
+    if reader.names.count(heading => heading.trim() == name) > 1 {
+      fail csv.ParseError { line: reader.line, kind: :duplicate_column }
+    }
+  }
+}
+
+// Two stray quotes make one cell of all that's between them. That's valid CSV, and real notes span
+// lines too, so it takes two lines that look like rows to tell them apart.
+fn find_stray_quote(text: Str, shape: Shape) -> StrayQuote? {
+  var reader = csv.named_line_reader_with(options)
+  for line in text.split('\n') {
+    spans_lines = reader.is_mid_row()
+    _ = reader.add_line("{line}\n")
+    if not spans_lines or reader.is_mid_row() { continue }
+
+    row = reader.raw_lines().utf8() else panic("whole lines of a text are UTF-8")
+    lookalikes = row.split('\n').filter(part => looks_like_row(part, reader.names, shape))
+    if lookalikes.size >= 2 {
+      return StrayQuote { line: reader.line, rows_name: shape.rows_name }
+    }
+  }
+
+  none
+}
+
+// Quotes have no special meaning here, since they're what's in doubt.
+fn looks_like_row(line: Str, headings: [Text], shape: Shape) -> Bool {
+  cells = line.split(',').list()
+  if cells.size != headings.size { return false }
+
+  column = headings.find_where(heading => heading.trim() == shape.date_column) else return false
+  shape.is_date(cells[column].trim())
+}
+
+data Dated { date: Date }
+Dated is csv.Csv
+
+// `Date.parse` is too strict for this, since a date may also be written with a time of midnight. So
+// this reads the text as a cell that holds a Date is read, but with no quotes around it.
+pub fn read_date(text: Str) -> Date? {
+  if text.has('"') { return none }
+
+  rows = csv.decode<Dated>("date\n{text}", ',') catch _ { return none }
+  if rows is [row] { row.date } else { none }
+}
