@@ -14,8 +14,8 @@ pub fn row(chargeback: Chargeback, verdict: Verdict) -> Text {
     "{chargeback.filing_date}",
   ]
   decided: List<Text> = match verdict {
-    :accepted => ["accepted", "", "", ""]
-    :rejected(late) => [
+    :accepted(_) => ["accepted", "", "", ""]
+    :rejected(late, _) => [
       "rejected",
       "{late.days}",
       "{late.deadline}",
@@ -24,7 +24,19 @@ pub fn row(chargeback: Chargeback, verdict: Verdict) -> Text {
     :held(reason) => ["held", "", "", explain(reason)]
   }
 
-  line(filed + decided)
+  text = line(filed + decided)
+  match verdict {
+    :accepted(some(date)) => add_to_reason(text, "supplied delivery {date}")
+    :rejected(_, some(date)) => add_to_reason(text, "; supplied delivery {date}")
+    else => text
+  }
+}
+
+// The CSV writer would quote every cell in a row that has a semicolon, in case a formula follows
+// it. These words are our own and need no quotes, so they're added to the row once it's written.
+fn add_to_reason(text: Str, words: Str) -> Text {
+  ending = if text.ends_with("\"\n") { "\"\n" } else { "\n" }
+  "{text.trim_suffix(ending)}{words}{ending}"
 }
 
 fn explain(reason: HoldReason) -> Text {
@@ -37,6 +49,7 @@ fn explain(reason: HoldReason) -> Text {
     :no_delivery => "no delivery record"
     :filed_before_transaction => "filed before the transaction date"
     :delivered_before_transaction => "delivery is dated before the transaction"
+    :supplied_before_transaction => "supplied delivery is dated before the transaction"
   }
 }
 

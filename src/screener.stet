@@ -91,7 +91,7 @@ pub fn Screener.screen(edit self, chargeback: Chargeback) -> Verdict {
       :held(:lookup_failed(_)) => has_lookup_failed()
       :held(:not_looked_up) => old @timeouts_in_a_row >= 5
       :held(:unknown_reason_code) => is_known_rule(old @cache, chargeback.reason_code, none)
-      else => any verdicts.judge(judged, _, _) returned verdict {
+      else => any verdicts.judge(judged, _, _, _) returned verdict {
         judged == chargeback and verdict == result
       }
     }
@@ -114,7 +114,7 @@ pub fn Screener.screen(edit self, chargeback: Chargeback) -> Verdict {
   }
 
   // **The facts.** A chargeback is only judged on answers that were just fetched, or were kept.
-  claim before verdicts.judge(_, rule, records) {
+  claim before verdicts.judge(_, rule, records, _) {
     is_known_rule(old @cache, chargeback.reason_code, rule)
       and is_known_records(old @cache, records)
   }
@@ -160,7 +160,7 @@ pub fn Screener.screen(edit self, chargeback: Chargeback) -> Verdict {
 fn Screener.look_up_and_judge(edit self, chargeback: Chargeback) -> Verdict {
   rule = @rule(chargeback.reason_code) else return :held(:unknown_reason_code)
   records = @records(chargeback.transaction_id)
-  verdicts.judge(chargeback, rule, records)
+  verdicts.judge(chargeback, rule, records, none)
 }
 
 fn Screener.rule(edit self, code: Str) -> Rule? {

@@ -18,8 +18,8 @@ fn filing(id: Str, code: Str, day: Int) -> Chargeback {
 
 fn summary(verdict: Verdict) -> Text {
   match verdict {
-    :accepted => "accepted"
-    :rejected(late) => "rejected {late.days} {late.deadline}"
+    :accepted(_) => "accepted"
+    :rejected(late, _) => "rejected {late.days} {late.deadline}"
     :held(_) => "held"
   }
 }
