@@ -137,7 +137,7 @@ pub fn Screener.screen(edit self, chargeback: Chargeback) -> Verdict {
     if @cache.has_records(records) { is_known_records(old @cache, records) }
   }
 
-  is_in_future = verdicts.is_filed_in_future(chargeback, @today)
+  is_in_future = verdicts.is_in_future(chargeback.filing_date, @today)
   if @timeouts_in_a_row >= max_timeouts_in_a_row {
     return :held(if is_in_future { :filed_in_future } else { :not_looked_up })
   }

@@ -24,11 +24,12 @@ const options = csv.Options {
   max_row_bytes: system.no_limit,
 }
 
+const records = csv.RecordOptions { trim_cells: true }
+
 // Fails at the first invalid row, so that a damaged file is mended before any of it is used.
 pub fn parse<T: csv.Csv + Owned>(text: Str, shape: Shape) -> List<T> {
   check_header(text, csv.column_names<T>())
   stray_quote = find_stray_quote(text, shape)
-  records = csv.RecordOptions { trim_cells: true }
   rows = csv.decode_with<T>(text, options, records: records) catch e {
     // A stray quote may be what made this row invalid.
     line = match e {
@@ -42,6 +43,21 @@ pub fn parse<T: csv.Csv + Owned>(text: Str, shape: Shape) -> List<T> {
 
   if stray_quote is some(stray) { fail stray }
   rows
+}
+
+// Returns the line where a row begins, given its index in what `parse` returned for this text.
+pub fn line_of<T: csv.Csv + Owned>(text: Str, index: Int) -> Int {
+  var reader = csv.named_line_reader_with(options), rows_before = 0
+  for line in text.split('\n') {
+    if reader.add_line("{line}\n") is not :row { continue }
+
+    // `parse` skipped this row, since all of its cells are empty.
+    _ = reader.decode<T>(records) catch _ { continue }
+    if rows_before == index { return reader.line }
+    rows_before += 1
+  }
+
+  panic("the text has that row")
 }
 
 // Other columns may share a name. If two had one of ours, there'd be no telling which is meant.
@@ -96,7 +112,7 @@ Dated is csv.Csv
 // `Date.parse` is too strict for this, since a date may also be written with a time of midnight. So
 // this reads the text as a cell that holds a Date is read, but with no quotes around it.
 pub fn read_date(text: Str) -> Date? {
-  if text.has('"') { return none }
+  if text.has('"') or text.has('\n') { return none }
 
   rows = csv.decode<Dated>("date\n{text}", ',') catch _ { return none }
   if rows is [row] { row.date } else { none }

@@ -41,9 +41,7 @@ pub type HoldReason =
   | supplied_before_transaction
 
 // `today` is the date in UTC. Tomorrow is allowed, since it has already begun in some time zones.
-pub fn is_filed_in_future(chargeback: Chargeback, today: Date) -> Bool {
-  time.days_between(today, chargeback.filing_date) > 1
-}
+pub fn is_in_future(date: Date, today: Date) -> Bool { time.days_between(today, date) > 1 }
 
 // The spec's wording: a window of n days admits a filing on the start date plus n, and no later.
 spec fn is_in_time(filed: Date, start: Date, window_days: Int) -> Bool {
