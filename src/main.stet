@@ -1,4 +1,4 @@
-// screen-chargebacks --rate N [--per TIME] [--cache-size SIZE] [FILE]
+// screen-chargebacks --rate N [--per TIME] [--cache-size SIZE] [--deliveries FILE] [FILE]
 //
 // Screens a batch of chargebacks against the acquirer's records, and prints a decision for each.
 // ACQUIRER_URL says where the acquirer's server is, and ACQUIRER_TOKEN is its token, if it needs
@@ -12,19 +12,22 @@ import time { Date }
 import web
 import ./acquirer { Acquirer }
 import ./batch
+import ./deliveries { Deliveries }
 import ./lookup_cache { LookupCache }
 import ./pacing
 import ./report
 import ./screener { Screener }
+import ./spreadsheet
 import ./verdicts { Chargeback }
 
 // Rejects chargebacks that were filed too late. Set ACQUIRER_URL to the acquirer's server, and
 // ACQUIRER_TOKEN to its token if it needs one.
 data Options {
-  file: cli.FileOrDash?,        // the batch, as CSV (default: standard input)
+  file: cli.FileOrDash?,  // the batch, as CSV (default: standard input)
   rate: acquirer.RequestCount,  // the acquirer's stated rate: N requests in each period
-  per: acquirer.Period = 1s,    // the length of that period, such as 1s or 1m
-  cache_size: Text = "16M",     // the memory limit for rules and records that are kept for reuse
+  per: acquirer.Period = 1s,  // the length of that period, such as 1s or 1m
+  cache_size: Text = "16M",  // the memory limit for rules and records that are kept for reuse
+  deliveries: cli.File?,  // CSV of delivery dates, for transactions that the acquirer has none for
 }
 
 Options is cli.Cli { file as "FILE" }
@@ -57,6 +60,14 @@ fn read_batch(file: cli.FileOrDash?) -> List<Chargeback> {
   bytes = io.reader_or_stdin(path).read_all() catch e { fail Failure.not_started("{e}") }
   text = bytes.utf8() else fail Failure.not_started("the batch isn't UTF-8")
   batch.parse(text) catch e { fail Failure.not_started("the batch is invalid: {e}") }
+}
+
+fn read_deliveries(file: cli.File?, today: Date) -> Deliveries {
+  named = file else return Deliveries()
+  bytes = io.read(named.path()) catch e { fail Failure.not_started("--deliveries: {e}") }
+  deliveries.parse(spreadsheet.text_of(bytes), today) catch e {
+    fail Failure.not_started("the --deliveries file is invalid: {e}")
+  }
 }
 
 fn print(text: Str) {
@@ -146,9 +157,10 @@ fn run(options: Options) {
   cache_bytes = parse_size(options.cache_size)
     else fail Failure.not_started("--cache-size must be a size, such as 512K or 16M")
   chargebacks = read_batch(options.file)
+  supplied = read_deliveries(options.deliveries, today)
   rate = acquirer.Rate { requests: options.rate, period: options.per }
   server = connect(rate) catch e { fail Failure.not_started("{e}") }
-  var screening = Screener.new(server, chargebacks, cache_bytes, today)
+  var screening = Screener.new(server, chargebacks, cache_bytes, today, supplied)
   with pacing.Recent = pacing.RecentRequests.new(rate), web.Http = pacing.PacedHttp {} {
     unanswered = screen_and_print(edit screening, chargebacks) catch failure {
       pacing.settle()

@@ -12,6 +12,7 @@ shared type Server {
   requests: List<PeerRequest> = [],
   has_every_id: Bool = false,
   only_answered_id: Text? = none,
+  overrides: Map<Text, FakeResponse> = Map(),
 }
 
 fn path_of(request: PeerRequest) -> Text { "/" + request.route[1..].join("/") }
@@ -20,6 +21,7 @@ Server is Peers {
   fn respond(edit self, request: PeerRequest) -> FakeResponse {
     @requests.push(request)
     path = path_of(request)
+    if @overrides.get(path) is some(response) { return response }
     if @only_answered_id is some(id)
         and path.starts_with("/transactions/")
         and not path.contains("/{id}/") {
@@ -70,9 +72,11 @@ const sample_report = """
   """
 
 // Each row of a report begins with its row of the batch.
-fn sample_rows() -> Text {
-  sample_report.lines().map(row => row.split(',').list()[..3].join(",")).join("\n")
+fn batch_rows_of(rows: Str) -> Text {
+  rows.lines().map(row => row.split(',').list()[..3].join(",")).join("\n")
 }
+
+fn sample_rows() -> Text { batch_rows_of(sample_report) }
 
 test "each chargeback is listed with its decision, from a file or from standard input" {
   with_tool(() => {
@@ -377,5 +381,95 @@ test "after five timeouts in a row, the rest are held without a request" {
     expect not requested_paths().any(path => path.contains("t11") or path.contains("t12"))
     expect run.exit_code == 1
     expect run.stderr.ends_with("screen-chargebacks: 11 of 12 held because a lookup failed\n")
+  })
+}
+
+// ## Supplied deliveries
+
+const deliveries_header = "transaction_id,delivery_date\n"
+
+test "nothing is screened if the deliveries are invalid, whatever ACQUIRER_URL is" {
+  with_tool(() => {
+    (sheet, problem) = each(
+      (
+        "delivery_date,carrier,transaction_id\n2026-03-15,post,t1\nat sale,,t2\n"
+          + " 2026-03-15 ,post,t1\n2026-03-16,post,t1\n",
+        "differs from an earlier one for the same transaction, on line 5",
+      ),
+      (
+        "{deliveries_header}t1,2026-03-15\nt2,2062-03-15\n",
+        "can't be later than tomorrow, on line 3",
+      ),
+    )
+    write_file("deliveries.csv", sheet)
+    expect screen("t1,13.1,2026-04-15", "{each("", "ACQUIRER_URL=")} --deliveries deliveries.csv")
+      == refusal("the --deliveries file is invalid: delivery_date: {problem}")
+    expect Peers.requests.is_empty()
+  })
+}
+
+test "nothing is screened if the deliveries can't be read" {
+  with_tool(() => {
+    expect screen(sample_rows(), "--deliveries missing.csv")
+      == refusal(`--deliveries: "missing.csv": no such file or folder`)
+    write_file("binary", concat([deliveries_header, "t", [u8(0xff)], ",at sale\n"]))
+    expect screen(sample_rows(), "--deliveries binary")
+      == refusal("the --deliveries file is invalid: the data isn't valid UTF-8, on line 2")
+    expect Peers.requests.is_empty()
+  })
+}
+
+// Every transaction was made on 2026-02-01, but only t1 has a delivery record, for 2026-03-15. t6
+// has no authorization record, and asking for t7's delivery fails.
+fn lose_delivery_records() {
+  set_clock("2026-07-01T12:00:00Z")
+  Peers.has_every_id = true
+  Peers.overrides["/reason-codes/10.4"] = FakeResponse {
+    body: `{"code":"10.4","window_days":120,"runs_from":"transaction"}`,
+  }
+
+  for number in 2..=6 {
+    Peers.overrides["/transactions/t{number}/delivery"] = FakeResponse { status: 404 }
+  }
+
+  Peers.overrides["/transactions/t6/authorization"] = FakeResponse { status: 404 }
+  Peers.overrides["/transactions/t7/delivery"] = FakeResponse { status: 500 }
+}
+
+const sample_deliveries = """
+  transaction_id,delivery_date
+  t1,2026-04-01
+  t2,2026-03-15
+  t3,at sale
+  t4,2026-01-31
+  T5,2026-03-15
+  t6,2026-03-15
+  t7,2026-03-15
+  """
+
+const supplied_report = """
+  t1,13.1,2026-04-15,rejected,31,2026-04-14,late from the delivery on 2026-03-15
+  t2,13.1,2026-04-14,accepted,,,supplied delivery 2026-03-15
+  t2,13.1,2026-04-15,rejected,31,2026-04-14,late from the delivery on 2026-03-15; supplied delivery 2026-03-15
+  t2,10.4,2026-06-02,rejected,121,2026-06-01,late from the transaction on 2026-02-01; supplied delivery 2026-03-15
+  t3,13.1,2026-03-04,rejected,31,2026-03-03,late from the delivery on 2026-02-01; supplied delivery 2026-02-01
+  t3,10.4,2026-06-01,accepted,,,supplied delivery 2026-02-01
+  t4,10.4,2026-04-15,held,,,supplied delivery is dated before the transaction
+  t4,13.1,2026-01-20,held,,,filed before the transaction date
+  t5,13.1,2026-04-15,held,,,no delivery record
+  t6,13.1,2026-04-15,held,,,no authorization record
+  t7,13.1,2026-04-15,held,,,can't get the delivery record: the peer responded with 500
+  """
+
+test "a supplied date is used just where the acquirer answers 404, cached or not" {
+  with_tool(() => {
+    lose_delivery_records()
+    write_file("deliveries.csv", sample_deliveries)
+    arguments = "--deliveries deliveries.csv --cache-size {each("0", "16M")}"
+    expect screen(batch_rows_of(supplied_report), arguments) == CommandResult {
+      exit_code: 1,
+      stdout: "{report_header}{supplied_report}\n",
+      stderr: "screen-chargebacks: 1 of 11 held because a lookup failed\n",
+    }
   })
 }

@@ -1,6 +1,7 @@
 // Gathers the facts about a chargeback, from the cache or the acquirer, and has it judged.
 import time { Date }
 import ./acquirer { Acquirer }
+import ./deliveries { Deliveries }
 import ./lookup_cache { LookupCache, RuleAnswer }
 import ./verdicts { Chargeback, Records, Rule, Verdict }
 
@@ -14,10 +15,13 @@ pub type Screener {
   cache: LookupCache,
   repeated_ids: Set<Text>,
   pub readonly today: Date,
+  pub readonly supplied: Deliveries,
   timeouts_in_a_row: Int = 0,
 }
   claim every method {
-    @cache.max_bytes() == old @cache.max_bytes() and @today == old @today
+    @cache.max_bytes() == old @cache.max_bytes()
+      and @today == old @today
+      and identical(@supplied, old @supplied)
   }
 
 pub spec fn Screener.cache_limit(self) -> Int { @cache.max_bytes() }
@@ -30,6 +34,7 @@ pub fn Screener.new(
   batch: [Chargeback],
   cache_bytes: Size,
   today: Date,
+  take supplied: Deliveries,
 ) -> Screener {
   claim result.cache_limit() == cache_bytes and result.today == today
   claim result.timeouts_in_a_row == 0
@@ -46,6 +51,7 @@ pub fn Screener.new(
     cache: LookupCache.new(cache_bytes),
     repeated_ids: repeated_ids(batch),
     today,
+    supplied,
   }
 }
 
@@ -160,7 +166,7 @@ pub fn Screener.screen(edit self, chargeback: Chargeback) -> Verdict {
 fn Screener.look_up_and_judge(edit self, chargeback: Chargeback) -> Verdict {
   rule = @rule(chargeback.reason_code) else return :held(:unknown_reason_code)
   records = @records(chargeback.transaction_id)
-  verdicts.judge(chargeback, rule, records, none)
+  verdicts.judge(chargeback, rule, records, @supplied.get(chargeback.transaction_id))
 }
 
 fn Screener.rule(edit self, code: Str) -> Rule? {

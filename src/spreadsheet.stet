@@ -18,6 +18,15 @@ pub StrayQuote is Shown {
 // call such lines `rows_name`.
 pub data Shape { rows_name: Str, date_column: Str, is_date: fn(Str) -> Bool }
 
+// Fails with the first line that isn't UTF-8.
+pub fn text_of(bytes: [u8]) -> Str {
+  if bytes.utf8() is some(text) { return text }
+
+  index = bytes.split('\n').list().find_where(line => line.utf8() is none)
+    else panic("lines that are UTF-8 join into UTF-8")
+  fail csv.ParseError { line: index + 1, kind: :invalid_utf8 }
+}
+
 const options = csv.Options {
   leniency: csv.Leniency { trim_around_quotes: true },
   header_rules: csv.HeaderRules { duplicate_names: :first },
