@@ -1,0 +1,135 @@
+// Reads an earlier run's report, for the decisions that can be carried over.
+import csv
+import time { Date }
+import ./report
+import ./spreadsheet
+import ./verdicts { Chargeback, Lateness, ReasonCode, TransactionId, Verdict, WindowStart }
+
+// An accepted or rejected row. Its id and code are as the report has them.
+data Decided { chargeback: Chargeback, verdict: Verdict }
+
+// A chargeback's verdict is none if it has decisions, but they can't be carried over.
+pub type Decisions { by_chargeback: Map<Chargeback, Verdict?> }
+
+pub fn Decisions.empty() -> Decisions { Decisions { by_chargeback: Map() } }
+
+fn Decisions.of(rows: [Decided]) -> Decisions {
+  var by_chargeback = Map<Chargeback, Verdict?>()
+  for row in rows {
+    agrees = if by_chargeback.get(row.chargeback) is some(earlier) {
+      earlier == row.verdict
+    } else {
+      true
+    }
+
+    by_chargeback[row.chargeback] = if agrees and row.can_be_carried() { row.verdict } else { none }
+  }
+
+  Decisions { by_chargeback }
+}
+
+// Returns the decision to carry over, or none if the chargeback has to be screened.
+pub fn Decisions.verdict_on(self, chargeback: Chargeback) -> Verdict? {
+  try @by_chargeback.get(chargeback)
+}
+
+// The analyst may have corrected a supplied date since, or taken it back.
+fn Decided.can_be_carried(self) -> Bool {
+  @verdict is :accepted(none) | :rejected(_, none)
+    and not may_stand_for_another(@chargeback.transaction_id)
+    and not may_stand_for_another(@chargeback.reason_code)
+}
+
+// The report replaces a control character, and puts a ' before a formula. That may be in the middle
+// of a cell, as in a;'-b.
+fn may_stand_for_another(cell: Str) -> Bool {
+  cell.starts_with("'") or cell.contains("\u{fffd}") or csv.unescape_formula(cell) != cell
+}
+
+table Problem      | message: Str {
+  no_header        | "the header isn't this program's"
+  wrong_cell_count | "a row has a different number of cells than the header"
+  filing_date      | "filing_date: must be a date, such as 2026-01-02"
+  unknown_decision | "decision: must be accepted, rejected or held"
+  wrong_form       | "a decision isn't in the form that this program prints"
+  wrong_days       | "days: doesn't match the rejection's dates"
+  wrong_deadline   | "deadline: must be before the filing date, and not before the start date"
+}
+
+pub data InvalidRow { line: Int, message: Text }
+
+pub InvalidRow is Shown {
+  fn text(self) -> Text { "{@message}, on line {@line}" }
+}
+
+pub fn parse(bytes: [u8]) -> Decisions {
+  // A run that was stopped may have left part of a row, and even part of a character.
+  whole_lines = if bytes.find_last('\n') is some(at) { bytes[..at + 1] } else { bytes[..0] }
+  var reader = csv.reader(spreadsheet.text_of(whole_lines), ',')
+  if not reader.next() or reader.row != cells_of(report.header()) {
+    fail InvalidRow { line: reader.line, message: Problem.no_header.message }
+  }
+
+  var rows = List<Decided>()
+  while reader.next() {
+    row = read_row(reader.row) catch problem {
+      fail InvalidRow { line: reader.line, message: problem.message }
+    }
+
+    if row is some(decided) { rows.push(decided) }
+  }
+
+  Decisions.of(rows)
+}
+
+// Returns none for a held row.
+fn read_row(cells: [Text]) -> Decided? {
+  [id, code, filed, decision, days, deadline, reason] = cells else fail Problem.wrong_cell_count
+  filing_date = Date.parse(filed) else fail Problem.filing_date
+  if decision == "held" { return none }
+  if decision != "accepted" and decision != "rejected" { fail Problem.unknown_decision }
+
+  transaction_id = TransactionId.of(id) else fail Problem.wrong_form
+  reason_code = ReasonCode.of(code) else fail Problem.wrong_form
+  chargeback = Chargeback { transaction_id, reason_code, filing_date }
+  verdict = read_verdict(decision, days, deadline, reason) else fail Problem.wrong_form
+  if not is_printed_as(chargeback, verdict, cells) { fail Problem.wrong_form }
+
+  if verdict is :rejected(late, _) {
+    if late.days != time.days_between(late.start, filing_date) { fail Problem.wrong_days }
+    if not (late.start <= late.deadline < filing_date) { fail Problem.wrong_deadline }
+  }
+
+  Decided { chargeback, verdict }
+}
+
+// This only picks out the figures. `is_printed_as` checks all that's around them.
+fn read_verdict(decision: Str, days: Str, deadline: Str, reason: Str) -> Verdict? {
+  (usual, mark) = reason.cut_text("supplied delivery ")
+  supplied: Date? = if mark is some(date) { try Date.parse(date) } else { none }
+  if decision == "accepted" { return :accepted(supplied) }
+
+  words = usual.trim_suffix("; ").split(' ').list()
+  [_, _, _, runs_from, _, start] = words else return none
+  late = Lateness {
+    runs_from: try WindowStart.from_name(runs_from),
+    start: try Date.parse(start),
+    days: try days.to_int(),
+    deadline: try Date.parse(deadline),
+  }
+
+  :rejected(late, supplied)
+}
+
+// Whether printing this decision gives these cells, so that it can be carried over unchanged. An id
+// or a code that's already been marked would be marked again, but its row isn't carried over.
+fn is_printed_as(chargeback: Chargeback, verdict: Verdict, cells: [Text]) -> Bool {
+  printed = cells_of(report.row(chargeback, verdict))
+  printed[2..] == cells[2..]
+    and [0, 1].all(i => printed[i] == cells[i] or may_stand_for_another(cells[i]))
+}
+
+fn cells_of(line: Str) -> List<Text> {
+  rows = csv.rows(line, ',') catch _ { panic("the report is valid CSV") }
+  rows[0]
+}
