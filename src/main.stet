@@ -1,4 +1,5 @@
-// screen-chargebacks --rate N [--per TIME] [--cache-size SIZE] [--deliveries FILE] [FILE]
+// screen-chargebacks --rate N [--per TIME] [--cache-size SIZE] [--deliveries FILE]
+//   [--resume REPORT] [FILE]
 //
 // Screens a batch of chargebacks against the acquirer's records, and prints a decision for each.
 // ACQUIRER_URL says where the acquirer's server is, and ACQUIRER_TOKEN is its token, if it needs
@@ -13,6 +14,7 @@ import web
 import ./acquirer { Acquirer }
 import ./batch
 import ./deliveries { Deliveries }
+import ./earlier_report { Decisions }
 import ./lookup_cache { LookupCache }
 import ./pacing
 import ./report
@@ -28,9 +30,10 @@ data Options {
   per: acquirer.Period = 1s,  // the length of that period, such as 1s or 1m
   cache_size: Text = "16M",  // the memory limit for rules and records that are kept for reuse
   deliveries: cli.File?,  // CSV of delivery dates, for transactions that the acquirer has none for
+  resume: cli.File?,  // an earlier run's report, whose decisions are carried over
 }
 
-Options is cli.Cli { file as "FILE" }
+Options is cli.Cli { file as "FILE", resume as "--resume REPORT" }
 
 // The ways that a run can fail. Each one holds the message for the user.
 type Failure = lookups_failed(Text) | not_started(Text) | stopped(Text)
@@ -67,6 +70,14 @@ fn read_deliveries(file: cli.File?, today: Date) -> Deliveries {
   bytes = io.read(named.path()) catch e { fail Failure.not_started("--deliveries: {e}") }
   deliveries.parse(spreadsheet.text_of(bytes), today) catch e {
     fail Failure.not_started("the --deliveries file is invalid: {e}")
+  }
+}
+
+fn read_earlier_report(file: cli.File?) -> Decisions {
+  named = file else return Decisions.empty()
+  bytes = io.read(named.path()) catch e { fail Failure.not_started("--resume: {e}") }
+  earlier_report.parse(bytes) catch e {
+    fail Failure.not_started("the --resume file is invalid: {e}")
   }
 }
 
@@ -158,9 +169,10 @@ fn run(options: Options) {
     else fail Failure.not_started("--cache-size must be a size, such as 512K or 16M")
   chargebacks = read_batch(options.file)
   supplied = read_deliveries(options.deliveries, today)
+  earlier = read_earlier_report(options.resume)
   rate = acquirer.Rate { requests: options.rate, period: options.per }
   server = connect(rate) catch e { fail Failure.not_started("{e}") }
-  var screening = Screener.new(server, chargebacks, cache_bytes, today, supplied)
+  var screening = Screener.new(server, chargebacks, cache_bytes, today, supplied, earlier)
   with pacing.Recent = pacing.RecentRequests.new(rate), web.Http = pacing.PacedHttp {} {
     unanswered = screen_and_print(edit screening, chargebacks) catch failure {
       pacing.settle()

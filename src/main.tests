@@ -1,4 +1,5 @@
 // These tests run the real main against a fake acquirer, on a simulated network and clock.
+import csv
 import server/scenarios {
   Behavior, CommandResult, FakeResponse, PeerRequest, Peers, move_clock, peer_address, run_command,
   set_peer, set_peer_behavior, start_command, wait, write_file,
@@ -471,5 +472,99 @@ test "a supplied date is used just where the acquirer answers 404, cached or not
       stdout: "{report_header}{supplied_report}\n",
       stderr: "screen-chargebacks: 1 of 11 held because a lookup failed\n",
     }
+  })
+}
+
+// ## Resuming
+
+test "nothing is screened if the earlier report is invalid or can't be read" {
+  with_tool(() => {
+    arguments = "{each("", "ACQUIRER_URL=")} --resume report.csv"
+    expect screen("t1,13.1,2026-04-15", arguments)
+      == refusal(`--resume: "report.csv": no such file or folder`)
+
+    write_file(
+      "report.csv",
+      "{report_header}t2,13.1,2026-03-20,accepted,,,\nt3,{late_filing}\n"
+        + "t1,13.1,2026-04-15,rejected,13,2026-04-14,late from the delivery on 2026-03-15\n",
+    )
+    expect screen("t1,13.1,2026-04-15", arguments) == refusal(
+      "the --resume file is invalid: days: doesn't match the rejection's dates, on line 4"
+    )
+    expect Peers.requests.is_empty()
+  })
+}
+
+const late_filing = "13.1,2026-04-15,rejected,31,2026-04-14,late from the delivery on 2026-03-15"
+
+test "decisions are carried over into a batch that has changed, and the rest are screened" {
+  with_tool(() => {
+    set_clock("2026-07-01T12:00:00Z")
+    Peers.has_every_id = true
+    earlier = """
+      t1,13.1,2026-03-20,accepted,,,
+      t2,13.1,2026-04-15,held,,,no delivery record
+      t2,{late_filing}
+      t3,13.1,2026-04-15,held,,,no delivery record
+      t4,13.1,2026-04-15,accepted,,,
+      t4,{late_filing}
+      '-t5,13.1,2026-04-15,accepted,,,
+      t6,13.1,2062-03-20,accepted,,,
+      t7,13.1,2026-04-15,accepted,,,
+      """
+    expected = """
+      t2,{late_filing}
+      t7,{late_filing}
+      t6,13.1,2062-03-20,held,,,filed in the future
+      '-t5,{late_filing}
+      t4,{late_filing}
+      t3,{late_filing}
+      t1,13.1,2026-03-20,accepted,,,
+      t1,{late_filing}
+      """
+    write_file("report.csv", report_header + earlier)
+    run = screen(batch_rows_of(expected).replace("'", ""), "--resume report.csv")
+
+    // A row whose id has a mark is printed with each cell in quotes.
+    expect csv.rows(run.stdout, ',') == csv.rows(report_header + expected, ',')
+    expect run.exit_code == 0 and Peers.requests.size == 11
+    expect requested_paths().filter_map(path => path.strip_suffix("/delivery")?.cut_last('/').1)
+      == ["t7", "-t5", "t4", "t3", "t1"]
+  })
+}
+
+test "a decision that used a supplied date is made again, on what's supplied now" {
+  with_tool(() => {
+    lose_delivery_records()
+    write_file("report.csv", "{report_header}{supplied_report}\n")
+    write_file("deliveries.csv", sample_deliveries.replace("t2,2026-03-15", "t2,2026-03-16"))
+    (arguments, decision) = each(
+      ("--deliveries deliveries.csv", "accepted,,,supplied delivery 2026-03-16"),
+      ("", "held,,,no delivery record"),
+    )
+    expect screen("t1,13.1,2026-04-15\nt2,13.1,2026-04-15", "--resume report.csv {arguments}")
+      == CommandResult {
+        stdout: "{report_header}t1,{late_filing}\nt2,13.1,2026-04-15,{decision}\n",
+      }
+
+    expect not requested_paths().any(path => path.contains("t1"))
+  })
+}
+
+test "a carried row leaves the count of timeouts alone, and is carried even after giving up" {
+  with_tool(() => {
+    set_peer_behavior("acquirer", Behavior { delay: 1h })
+    rows = List.filled_by(14, i => "t{i + 1},13.1,2026-03-20")
+    carried = List.filled_by(7, i => "{rows[2 * i]},accepted,,,")
+    write_file("report.csv", "{report_header}{carried.join("\n")}\n")
+    run = screen(rows.join("\n"), "--resume report.csv")
+    timed_out = "held,,,can't get the rule: no response arrived in time"
+    expected = List.filled_by(7, i => {
+      "{carried[i]}\n{rows[2 * i + 1]},{if i < 5 { timed_out } else { not_looked_up }}\n"
+    })
+
+    expect run.stdout == report_header + expected.join("")
+    expect run.exit_code == 1
+    expect run.stderr.ends_with("screen-chargebacks: 7 of 14 held because a lookup failed\n")
   })
 }

@@ -1,7 +1,9 @@
-// Gathers the facts about a chargeback, from the cache or the acquirer, and has it judged.
+// Gathers the facts about a chargeback, from the cache or the acquirer, and has it judged. An
+// earlier run's decision is carried over instead, if it can be.
 import time { Date }
 import ./acquirer { Acquirer }
 import ./deliveries { Deliveries }
+import ./earlier_report { Decisions }
 import ./lookup_cache { LookupCache, RuleAnswer }
 import ./verdicts { Chargeback, Records, Rule, Verdict }
 
@@ -16,12 +18,14 @@ pub type Screener {
   repeated_ids: Set<Text>,
   pub readonly today: Date,
   pub readonly supplied: Deliveries,
+  pub readonly earlier: Decisions,
   timeouts_in_a_row: Int = 0,
 }
   claim every method {
     @cache.max_bytes() == old @cache.max_bytes()
       and @today == old @today
       and identical(@supplied, old @supplied)
+      and identical(@earlier, old @earlier)
   }
 
 pub spec fn Screener.cache_limit(self) -> Int { @cache.max_bytes() }
@@ -35,6 +39,7 @@ pub fn Screener.new(
   cache_bytes: Size,
   today: Date,
   take supplied: Deliveries,
+  take earlier: Decisions,
 ) -> Screener {
   claim result.cache_limit() == cache_bytes and result.today == today
   claim result.timeouts_in_a_row == 0
@@ -52,6 +57,7 @@ pub fn Screener.new(
     repeated_ids: repeated_ids(batch),
     today,
     supplied,
+    earlier,
   }
 }
 
@@ -144,6 +150,7 @@ pub fn Screener.screen(edit self, chargeback: Chargeback) -> Verdict {
   }
 
   is_in_future = verdicts.is_in_future(chargeback.filing_date, @today)
+  if not is_in_future and @earlier.verdict_on(chargeback) is some(carried) { return carried }
   if @timeouts_in_a_row >= max_timeouts_in_a_row {
     return :held(if is_in_future { :filed_in_future } else { :not_looked_up })
   }

@@ -27,8 +27,14 @@ fn summary(verdict: Verdict) -> Text {
 fn verdicts_on(batch: [Chargeback], cache_bytes: Size) -> List<Verdict> {
   {
     server = acquirer.at(fake_acquirer.url, acquirer.Rate { requests: 100, period: 1s })
-    var screener =
-      Screener.new(server, batch, cache_bytes, today: day_of_2026(364), supplied: Map())
+    var screener = Screener.new(
+      server,
+      batch,
+      cache_bytes,
+      today: day_of_2026(364),
+      supplied: Map(),
+      earlier: Decisions.empty(),
+    )
     batch.map(chargeback => screener.screen(chargeback))
   } catch _ {
     panic("the URL is valid, and the server needs no token")
