@@ -122,3 +122,51 @@ test "a rejection's figures have to agree, even if it wouldn't be carried over" 
     == "deadline: must be before the filing date, and not before the start date, on line 3"
   expect refusal_of(row.replace("2026-04-14", "2026-03-15")) == "screened"
 }
+
+// ## Any ids
+
+// Characters that the report marks, replaces or quotes, or that mean something beside those.
+const awkward = [
+  "a",
+  "7",
+  "'",
+  "=",
+  "-",
+  "＝",
+  ";",
+  ",",
+  "\"",
+  " ",
+  "\t",
+  "\n",
+  "\u{fffd}",
+  "\u{feff}",
+]
+
+type Awkward = Int where 0 <= it < awkward.size
+type Spelling = List<Awkward> where 1 <= it.size <= 6
+
+fn check_own_row(chargeback: Chargeback) {
+  row = report.row(chargeback, :accepted(none))
+  cells = cells_of(row)
+  lookalike = filing(cells[0], cells[1])
+  is_exact = lookalike == chargeback
+    and not cells.any(cell => cell.starts_with("'") or cell.contains("\u{fffd}"))
+  expect outcome(header + row, lookalike) == if is_exact { row } else { "screened" }
+}
+
+test "the program's own row is valid, and is carried over only for the id and code that it was for" (
+  spelling: Spelling,
+) {
+  cell = spelling.map(at => awkward[at]).join("")
+  check_own_row(filing(id: cell))
+  check_own_row(filing(code: cell))
+}
+
+test "the same holds of every id of three awkward characters" {
+  for first in awkward {
+    for second in awkward {
+      for third in awkward { check_own_row(filing(id: "{first}{second}{third}")) }
+    }
+  }
+}

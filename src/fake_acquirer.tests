@@ -8,6 +8,7 @@ const transactions: List<(Text, Text, Text)> = [
   ("t1", "2026-01-01", "2026-01-10"),
   ("t2", "2026-02-01", "2026-03-15"),
   ("undelivered", "2026-01-01", ""),
+  ("unsent", "2026-02-01", ""),
 ]
 
 // Returns the body that a healthy server sends for this path, or none for a 404.

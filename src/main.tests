@@ -568,3 +568,65 @@ test "a carried row leaves the count of timeouts alone, and is carried even afte
     expect run.stderr.ends_with("screen-chargebacks: 7 of 14 held because a lookup failed\n")
   })
 }
+
+table Id       | cell: Str {
+  delivered    | "t1"
+  undelivered  | "t2"
+  unauthorized | "t6"
+  formula      | "a;-b"
+  lookalike    | "a;'-b"
+}
+
+table Code    | cell: Str {
+  non_receipt | "13.1"
+  fraud       | "10.4"
+  unknown     | "99"
+}
+
+table Filed | cell: Str {
+  in_time   | "2026-04-14"
+  late      | "2026-04-15"
+  very_late | "2026-06-02"
+  in_future | "2026-07-03"
+}
+
+table Supplied | rows: Str {
+  nothing      | ""
+  at_sale      | "t1,at sale\nt2,at sale\n"
+  later        | "t2,2026-03-16\nt6,2026-03-16\n"
+}
+
+data Dispute { id: Id, code: Code, filed: Filed, is_in_first_batch: Bool }
+type Disputes = List<Dispute> where it.size <= 6
+type BytesLost = Int where 0 <= it <= 100
+
+fn screen_with(disputes: [Dispute], supplied: Supplied, arguments: Str = "") -> CommandResult {
+  write_file("deliveries.csv", deliveries_header + supplied.rows)
+  rows = disputes.map(row => "{row.id.cell},{row.code.cell},{row.filed.cell}")
+  screen(rows.join("\n"), "--deliveries deliveries.csv {arguments}")
+}
+
+// The first pass may have had another batch, other deliveries, failed lookups and an early end.
+test "resuming from the program's own report prints what a fresh run does" (
+  disputes: Disputes,
+  supplied: [Supplied; 2],
+  has_outage: Bool,
+  lost: BytesLost,
+) {
+  with_tool(() => {
+    lose_delivery_records()
+    Peers.overrides["/transactions/a;'-b/delivery"] = FakeResponse { status: 404 }
+    if has_outage {
+      Peers.overrides["/reason-codes/13.1"] = FakeResponse { status: 403 }
+    }
+
+    first_batch = disputes.filter(row => row.is_in_first_batch).reversed()
+    first = screen_with(first_batch, supplied[0]).stdout
+    write_file("report.csv", first.first_bytes(max(first.size - lost, report_header.size)))
+
+    _ = Peers.overrides.swap_remove("/reason-codes/13.1")
+    fresh = screen_with(disputes, supplied[1])
+    expect fresh.exit_code == 0
+    expect screen_with(disputes, supplied[1], "--resume report.csv") == fresh
+  })
+}

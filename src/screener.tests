@@ -18,31 +18,33 @@ fn filing(id: Str, code: Str, day: Int) -> Chargeback {
 
 fn summary(verdict: Verdict) -> Text {
   match verdict {
-    :accepted(_) => "accepted"
-    :rejected(late, _) => "rejected {late.days} {late.deadline}"
+    :accepted(supplied) => "accepted{mark(supplied)}"
+    :rejected(late, supplied) => "rejected {late.days} {late.deadline}{mark(supplied)}"
     :held(_) => "held"
   }
 }
 
-fn verdicts_on(batch: [Chargeback], cache_bytes: Size) -> List<Verdict> {
+fn mark(supplied: Date?) -> Text {
+  if supplied is some(date) { " on {date}" } else { "" }
+}
+
+fn verdicts_on(
+  batch: [Chargeback],
+  cache_bytes: Size,
+  supplied: Deliveries = Map(),
+) -> List<Verdict> {
   {
     server = acquirer.at(fake_acquirer.url, acquirer.Rate { requests: 100, period: 1s })
-    var screener = Screener.new(
-      server,
-      batch,
-      cache_bytes,
-      today: day_of_2026(364),
-      supplied: Map(),
-      earlier: Decisions.empty(),
-    )
+    today = day_of_2026(364)
+    var screener = Screener.new(server, batch, cache_bytes, today, supplied, Decisions.empty())
     batch.map(chargeback => screener.screen(chargeback))
   } catch _ {
     panic("the URL is valid, and the server needs no token")
   }
 }
 
-fn screen_all(batch: [Chargeback], cache_bytes: Size) -> List<Text> {
-  verdicts_on(batch, cache_bytes).map(summary)
+fn screen_all(batch: [Chargeback], cache_bytes: Size, supplied: Deliveries = Map()) -> List<Text> {
+  verdicts_on(batch, cache_bytes, supplied).map(summary)
 }
 
 fn count_requests(exchange: Exchange<List<Text>>, path: Str) -> Int {
@@ -87,6 +89,7 @@ table Sale    | id: Str       | bought: Int? | delivered: Int? {
   first       | "t1"          | 0            | 9
   second      | "t2"          | 31           | 73
   undelivered | "undelivered" | 0            | none
+  late_sale   | "unsent"      | 31           | none
   unknown     | "13.1"        | none         | none
 }
 
@@ -101,23 +104,43 @@ data Dispute { sale: Sale, reason: Reason, day: FilingDay }
 type Disputes = List<Dispute> where it.size <= 12
 type CacheBytes = Int where 0 <= it <= 3000  // This is room for none to all of the answers.
 
-fn expected(dispute: Dispute) -> Text {
+type Supply = nothing | at_sale | on(FilingDay)
+
+fn expected(dispute: Dispute, supply: Supply) -> Text {
   window = dispute.reason.window else return "held"
   bought = dispute.sale.bought else return "held"
-  delivered = dispute.sale.delivered else return "held"
-  if dispute.day < bought { return "held" }
+  delivered = dispute.sale.delivered else match supply {
+    :nothing => return "held"
+    :at_sale => bought
+    :on(day) => day
+  }
+
+  is_supplied = dispute.sale.delivered is none
+  if dispute.day < bought or (is_supplied and delivered < bought) { return "held" }
 
   start = if dispute.reason is :non_receipt { delivered } else { bought }
-  if dispute.day <= start + window { return "accepted" }
-  "rejected {dispute.day - start} {day_of_2026(start + window)}"
+  note = if is_supplied { " on {day_of_2026(delivered)}" } else { "" }
+  if dispute.day <= start + window { return "accepted{note}" }
+  "rejected {dispute.day - start} {day_of_2026(start + window)}{note}"
 }
 
-test "a batch matches the model, whatever the cache has room for" (
+test "a batch matches the model, whatever is supplied and the cache has room for" (
   disputes: Disputes,
+  supplies: [Supply; 5],
   cache_bytes: CacheBytes,
 ) {
   batch = disputes.map(dispute => filing(dispute.sale.id, dispute.reason.code, dispute.day))
-  expect serve(healthy_reply, () => screen_all(batch, cache_bytes)).result == disputes.map(expected)
+  var supplied = Deliveries()
+  for sale in Sale.all {
+    match supplies[Int(sale)] {
+      :nothing => {}
+      :at_sale => supplied[sale.id] = :at_sale
+      :on(day) => supplied[sale.id] = :on(day_of_2026(day))
+    }
+  }
+
+  expect serve(healthy_reply, () => screen_all(batch, cache_bytes, supplied)).result
+    == disputes.map(dispute => expected(dispute, supplies[Int(dispute.sale)]))
 }
 
 // ## A server that stops answering
