@@ -14,6 +14,7 @@ import threading
 import time
 
 RULES = {"10.4": (120, "transaction"), "13.1": (30, "delivery"), "12.6": (0, "transaction")}
+REPORT_HEADER = "transaction_id,reason_code,filing_date,decision,days,deadline,reason"
 requests = []
 
 
@@ -35,6 +36,9 @@ def answer(path):
             return None
         window, runs_from = RULES[parts[1]]
         return {"code": parts[1], "window_days": window, "runs_from": runs_from}
+    if parts[1].startswith("t"):  # The acquirer has no delivery record for any of these.
+        record = {"transaction_id": parts[1], "transaction_date": "2026-02-01"}
+        return record if parts[2] == "authorization" else None
     bought, delivered = dates_of(parts[1])
     if parts[2] == "authorization":
         return {"transaction_id": parts[1], "transaction_date": str(bought)}
@@ -89,6 +93,11 @@ def report_on(cases, *options):
     return list(csv.reader(run.stdout.splitlines()[1:]))
 
 
+def write_csv(name, header, rows):
+    with open(name, "w", newline="") as file:
+        csv.writer(file).writerows([header.split(","), *rows])
+
+
 def screen(count, *options):
     rng = random.Random(count)
     cases = [make_case(rng, count) for _ in range(count)]
@@ -107,6 +116,18 @@ held = ["99", "2026-03-20", "held", "", "", "no rule for this reason code"]
 rows = [[f"t{number}", *held] for number in range(1, 20_001)]
 assert report_on(rows, "--rate", "20") == rows
 assert len(requests) == 1
+
+# A large second pass asks only about the row that was held.
+ids = [f"t{number}" for number in range(1, 100_001)]
+rows = [[transaction, "13.1", "2026-03-20", "accepted", "", "", ""] for transaction in ids]
+rows[49_999][3:] = ["held", "", "", "no delivery record"]
+write_csv("report.csv", REPORT_HEADER, reversed(rows))
+write_csv("deliveries.csv", "transaction_id,delivery_date", ([each, "2026-03-15"] for each in ids))
+rows[49_999][3:] = ["accepted", "", "", "supplied delivery 2026-03-15"]
+start = time.monotonic()
+assert report_on(rows, "--rate=20", "--resume=report.csv", "--deliveries=deliveries.csv") == rows
+assert time.monotonic() - start < 10
+assert len(requests) == 3
 
 # The rate holds by the real clock.
 start = time.monotonic()
