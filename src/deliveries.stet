@@ -33,6 +33,13 @@ pub fn parse(text: Str, today: Date) -> Deliveries {
 data InvalidRow { index: Int, problem: Problem }
 
 fn by_transaction(rows: [Row], today: Date) -> Deliveries {
+  // **No mix-ups.** An id has just the value that all of its own rows give.
+  claim if succeeds {
+    every row in rows {
+      result.get(row.transaction_id) == read_delivery(row.delivery_date)
+    } and every id, _ in result { rows.any(row => row.transaction_id == id) }
+  }
+
   var deliveries = Deliveries()
   for index, row in rows {
     delivery = read_delivery(row.delivery_date) else fail InvalidRow { index, problem: :unreadable }

@@ -6,14 +6,49 @@ import ./spreadsheet
 import ./verdicts { Chargeback, Lateness, ReasonCode, TransactionId, Verdict, WindowStart }
 
 // An accepted or rejected row. Its id and code are as the report has them.
-data Decided { chargeback: Chargeback, verdict: Verdict }
+type Decided { chargeback: Chargeback, verdict: Verdict }
+  claim is_possible(@chargeback, @verdict)
+
+// Whether it's an acceptance, or a rejection with the right day count and a deadline that was
+// missed.
+spec fn is_possible(chargeback: Chargeback, verdict: Verdict) -> Bool {
+  match verdict {
+    :accepted(_) => true
+    :rejected(late, _) => late.start <= late.deadline < chargeback.filing_date
+      and late.days == time.epoch_day(chargeback.filing_date) - time.epoch_day(late.start)
+    :held(_) => false
+  }
+}
 
 // A chargeback's verdict is none if it has decisions, but they can't be carried over.
 pub type Decisions { by_chargeback: Map<Chargeback, Verdict?> }
+  // **No harm.** Nothing that's carried over is a hold, rests on a supplied date or has impossible
+  // figures.
+  claim every chargeback: Chargeback {
+    if @by_chargeback.get(chargeback) is some(some(verdict)) {
+      is_possible(chargeback, verdict) and verdict is :accepted(none) | :rejected(_, none)
+    }
+  }
 
-pub fn Decisions.empty() -> Decisions { Decisions { by_chargeback: Map() } }
+pub fn Decisions.empty() -> Decisions {
+  claim every chargeback: Chargeback { result.verdict_on(chargeback) is none }
+
+  Decisions { by_chargeback: Map() }
+}
 
 fn Decisions.of(rows: [Decided]) -> Decisions {
+  // **No mix-ups.** A verdict comes from a row for that very chargeback.
+  claim every chargeback: Chargeback {
+    if result.verdict_on(chargeback) is not none { rows.any(row => row.chargeback == chargeback) }
+  }
+
+  // **No picking.** All of the chargeback's rows have that verdict, and can be carried over.
+  claim every row in rows {
+    if result.verdict_on(row.chargeback) is some(verdict) {
+      row.verdict == verdict and row.can_be_carried()
+    }
+  }
+
   var by_chargeback = Map<Chargeback, Verdict?>()
   for row in rows {
     agrees = if by_chargeback.get(row.chargeback) is some(earlier) {

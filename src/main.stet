@@ -152,9 +152,30 @@ fn run(options: Options) {
   claim today_in_utc.calls.size <= 1
   claim before read_batch(_) { today_in_utc called }
   claim before Screener.screen(screening, _) { today_in_utc returned screening.today }
+  claim before screen_and_print(_, _) { Screener.new returned _ }
   claim before report.row(listed, verdict) {
-    verdict is :held(_)
-      or any today_in_utc returned today { time.days_between(today, listed.filing_date) <= 1 }
+    // Until there's a screener, rows are only made to check an earlier report's.
+    if Screener.new returned _ and verdict is not :held(_) {
+      any today_in_utc returned today { time.days_between(today, listed.filing_date) <= 1 }
+    }
+  }
+
+  // **The second pass.** What's supplied or carried over was read from the analyst's files, and is
+  // nothing without them.
+  claim before Screener.screen(screening, _) {
+    if options.deliveries is none {
+      screening.supplied.is_empty()
+    } else {
+      any deliveries.parse(_, _) returned supplied { identical(supplied, screening.supplied) }
+    }
+  }
+
+  claim before Screener.screen(screening, chargeback) {
+    if options.resume is none {
+      screening.earlier.verdict_on(chargeback) is none
+    } else {
+      any earlier_report.parse(_) returned earlier { identical(earlier, screening.earlier) }
+    }
   }
 
   // There's one report, and it's on the whole batch.

@@ -43,6 +43,7 @@ pub fn Screener.new(
 ) -> Screener {
   claim result.cache_limit() == cache_bytes and result.today == today
   claim result.timeouts_in_a_row == 0
+  claim identical(result.supplied, old supplied) and identical(result.earlier, old earlier)
 
   // The cache starts empty.
   claim every code: Text {
@@ -94,10 +95,25 @@ spec fn is_after_tomorrow(date: Date, today: Date) -> Bool {
   time.epoch_day(date) > time.epoch_day(today) + 1
 }
 
+spec fn Screener.carries_over(self, chargeback: Chargeback) -> Bool {
+  @earlier.verdict_on(chargeback) is not none
+    and not is_after_tomorrow(chargeback.filing_date, @today)
+}
+
 // A failed lookup isn't remembered, so the next chargeback that needs it tries again.
 pub fn Screener.screen(edit self, chargeback: Chargeback) -> Verdict {
-  // **The verdict.** It's the one that `judge` gave this chargeback, or a hold for a true reason.
-  claim if succeeds {
+  // **Carrying over.** It needs no request, and neither adds to the count of timeouts nor clears
+  // it.
+  claim if (old self).carries_over(chargeback) {
+    succeeds
+      and @earlier.verdict_on(chargeback) == result
+      and not has_asked_acquirer()
+      and @timeouts_in_a_row == old @timeouts_in_a_row
+  }
+
+  // **The verdict.** Any other is the one that `judge` gave this chargeback, or a hold for a true
+  // reason.
+  claim if succeeds and not (old self).carries_over(chargeback) {
     match result {
       :held(:filed_in_future) => is_after_tomorrow(chargeback.filing_date, @today)
       :held(:lookup_failed(_)) => has_lookup_failed()
@@ -114,21 +130,28 @@ pub fn Screener.screen(edit self, chargeback: Chargeback) -> Verdict {
     succeeds and result is :held(:filed_in_future) and not has_asked_acquirer()
   }
 
-  // **Giving up.** After five timeouts in a row, nothing is looked up, accepted or rejected again.
-  // Until then, any other outcome starts the count again.
-  claim if old @timeouts_in_a_row >= 5 {
-    succeeds
-      and result is :held(:not_looked_up | :filed_in_future)
-      and not has_asked_acquirer()
-      and @timeouts_in_a_row >= 5
-  } else {
-    @timeouts_in_a_row == if has_timed_out() { old @timeouts_in_a_row + 1 } else { 0 }
+  // **Giving up.** After five timeouts in a row, nothing is looked up, and whatever isn't carried
+  // over is held. Until then, any other outcome starts the count again.
+  claim if not (old self).carries_over(chargeback) {
+    if old @timeouts_in_a_row >= 5 {
+      succeeds
+        and result is :held(:not_looked_up | :filed_in_future)
+        and not has_asked_acquirer()
+        and @timeouts_in_a_row >= 5
+    } else {
+      @timeouts_in_a_row == if has_timed_out() { old @timeouts_in_a_row + 1 } else { 0 }
+    }
   }
 
   // **The facts.** A chargeback is only judged on answers that were just fetched, or were kept.
   claim before verdicts.judge(_, rule, records, _) {
     is_known_rule(old @cache, chargeback.reason_code, rule)
       and is_known_records(old @cache, records)
+  }
+
+  // **No other transaction's date.** What's supplied is what the analyst gave for this very id.
+  claim before verdicts.judge(judged, _, _, supplied) {
+    supplied == (old @supplied).get(judged.transaction_id)
   }
 
   // **No guessing.** Nothing is accepted or rejected after a failed lookup, or without a rule.

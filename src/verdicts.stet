@@ -114,6 +114,11 @@ pub fn judge(
       and time.epoch_day(late.deadline) == time.epoch_day(late.start) + rule.window_days
   }
 
+  // **No overriding the acquirer.** If it has a delivery record, a supplied one leaves no trace.
+  claim if records.delivery_date is not none {
+    result is not :accepted(some(_)) | :rejected(_, some(_)) | :held(:supplied_before_transaction)
+  }
+
   // **No harm to a cardholder.** Whatever the delivery record says, nobody is turned away until a
   // whole window has passed since they were charged, or with a deadline that they met.
   claim if result is :rejected(late, _) {
