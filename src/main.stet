@@ -33,7 +33,9 @@ data Options {
   resume: cli.File?,  // an earlier run's report, whose decisions are carried over
 }
 
-Options is cli.Cli { file as "FILE", resume as "--resume REPORT" }
+Options is cli.Cli {
+  file as "FILE", deliveries as "--deliveries FILE", resume as "--resume REPORT"
+}
 
 // The ways that a run can fail. Each one holds the message for the user.
 type Failure = lookups_failed(Text) | not_started(Text) | stopped(Text)
