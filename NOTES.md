@@ -7,6 +7,8 @@
   usual. A `'` that isn't such a mark, as in `O'Brien`, doesn't stop a row from being carried over.
 - Should two stray quotes make the deliveries invalid? The ticket doesn't list them. But they can join
   one row's id to another row's date, which would break rule 11. So the batch's rule applies there too.
+  It still misses a line with a comma in its note, as README.md says. Refusing every row whose id and
+  date are on different lines would close that, but would refuse some real notes.
 
 ## Rules that must always hold
 1. A chargeback filed on the last day of its window is accepted, and one filed a day later is
@@ -51,7 +53,7 @@
   and differs from every date, even the transaction's.
 - A supplied date changes nothing for a chargeback whose code has no rule, or that has no authorization
   record. It's held for that reason.
-- An earlier report's cells have to be exact, with no spaces added and dates as 2026-03-15. Other
+- Spaces in an earlier report's cells count, and its dates have to be written as 2026-03-15. Other
   quoting, blank lines and a byte-order mark are fine. A header with no line ending counts as missing.
 - An accepted or rejected row isn't in the program's form if its id or code is blank, or has a control
   character or an unmarked formula. Nor is a rejection whose deadline is before its start date.
