@@ -1,14 +1,7 @@
 # Notes
 
 ## Open questions about the spec
-- Should an id or a code with the report's `'` inside it be carried over? The ticket only excepts one
-  that begins with `'`. But the report also marks a formula after a `;` or a `,`, so the id `a;-b` is
-  printed as `a;'-b`, which is another id. Carrying that would break rules 4 and 12, so it's screened as
-  usual. A `'` that isn't such a mark, as in `O'Brien`, doesn't stop a row from being carried over.
-- Should two stray quotes make the deliveries invalid? The ticket doesn't list them. But they can join
-  one row's id to another row's date, which would break rule 11. So the batch's rule applies there too.
-  It still misses a line with a comma in its note, as README.md says. Refusing every row whose id and
-  date are on different lines would close that, but would refuse some real notes.
+None.
 
 ## Rules that must always hold
 1. A chargeback filed on the last day of its window is accepted, and one filed a day later is
@@ -30,7 +23,11 @@
 11. A supplied date never overrides the acquirer's record, stands in for a failed lookup, or is used
     for another transaction.
 12. If the acquirer's answers haven't changed and no lookup fails, resuming from the program's own
-    report prints just what a fresh run would. A decision from any other valid report is trusted.
+    report prints just what a fresh run would, whichever columns either run keeps. A decision from any
+    other valid report is trusted.
+13. Each row shows the kept cells of its own chargeback in the batch, even if another has the same id,
+    code and filing date. The limit on finding stray quotes applies, as in rule 5.
+14. Keeping a column never changes a decision, or what's asked of the acquirer.
 
 ## Other rules
 - The acquirer's API is the one in README.md. Its dates are calendar dates, so the acquirer chooses
@@ -51,13 +48,23 @@
 - The deliveries are read as the batch is: a date may have a time of midnight, a row of empty cells is
   skipped, and the two columns that are needed must have names of their own. `at sale` is in lower case,
   and differs from every date, even the transaction's.
+- Two stray quotes make the deliveries invalid by the batch's rule, since they can join one row's id to
+  another row's date. The rule misses a line with a comma in its note, and such a file isn't refused.
 - A supplied date changes nothing for a chargeback whose code has no rule, or that has no authorization
   record. It's held for that reason.
 - Spaces in an earlier report's cells count, and its dates have to be written as 2026-03-15. Other
   quoting, blank lines and a byte-order mark are fine. A header with no line ending counts as missing.
 - An accepted or rejected row isn't in the program's form if its id or code is blank, or has a control
   character or an unmarked formula. Nor is a rejection whose deadline is before its start date.
+- An id or a code with the report's `'` inside it isn't carried over, since `a;'-b` may stand for `a;-b`.
+  A `'` that isn't such a mark, as in `O'Brien`, doesn't stop a row from being carried over.
+- An earlier report's header may go on with any names that `--keep` allows. Each row needs a cell for
+  each of them, but what's in those cells is ignored.
 - ACQUIRER_URL has to be set even if every row is carried over.
+- A `--keep` name that's blank, repeated or a usual heading is refused before the batch is read. One
+  that doesn't name exactly one column is only reported if the batch is valid. Spaces in a name count.
+- Spaces and tabs around a kept cell or its heading are dropped, even inside its quotes, as they are
+  around an id. A line break there isn't.
 - Ids and codes are compared exactly, with their case and leading zeros.
 - A request gets up to three tries of 10 s each, so a server that hangs costs about 30 s a chargeback,
   or about a minute at `--rate 1`. A try that has begun is seen through, even if its row is already
