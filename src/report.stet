@@ -3,11 +3,15 @@ import csv
 import printf
 import ./verdicts { Chargeback, HoldReason, Verdict }
 
-pub fn header() -> Text {
-  line(["transaction_id", "reason_code", "filing_date", "decision", "days", "deadline", "reason"])
-}
+pub const usual_headings: List<Text> = [
+  "transaction_id", "reason_code", "filing_date", "decision", "days", "deadline", "reason",
+]
 
-pub fn row(chargeback: Chargeback, verdict: Verdict) -> Text {
+// `kept` has the names of the batch's columns that follow the usual ones.
+pub fn header(kept: [Text] = []) -> Text { line(usual_headings + kept) }
+
+// `kept` has the chargeback's cells in those columns.
+pub fn row(chargeback: Chargeback, verdict: Verdict, kept: [Text] = []) -> Text {
   filed: List<Text> = [
     chargeback.transaction_id,
     chargeback.reason_code,
@@ -24,7 +28,7 @@ pub fn row(chargeback: Chargeback, verdict: Verdict) -> Text {
     :held(reason) => ["held", "", "", explain(reason)]
   }
 
-  text = line(filed + decided)
+  text = line(filed + decided + kept)
   match verdict {
     :accepted(some(date)) => add_to_reason(text, "supplied delivery {date}")
     :rejected(_, some(date)) => add_to_reason(text, "; supplied delivery {date}")
@@ -35,8 +39,22 @@ pub fn row(chargeback: Chargeback, verdict: Verdict) -> Text {
 // The CSV writer would quote every cell in a row that has a semicolon, in case a formula follows
 // it. These words are our own and need no quotes, so they're added to the row once it's written.
 fn add_to_reason(text: Str, words: Str) -> Text {
-  ending = if text.ends_with("\"\n") { "\"\n" } else { "\n" }
-  "{text.trim_suffix(ending)}{words}{ending}"
+  end = end_of_reason(text)
+  "{text[..end]}{words}{text[end..]}"
+}
+
+// Returns where the reason ends in a row that has been written, before any closing quote.
+fn end_of_reason(text: Str) -> Int {
+  var cells = 0, is_quoted = false
+  for at, byte in text.bytes {
+    if byte == '"' { is_quoted = not is_quoted }
+    if not is_quoted and byte is ',' | '\n' { cells += 1 }
+    if cells == usual_headings.size {
+      return if text[at - 1] == '"' { at - 1 } else { at }
+    }
+  }
+
+  panic("a row has a reason")
 }
 
 fn explain(reason: HoldReason) -> Text {
@@ -53,8 +71,8 @@ fn explain(reason: HoldReason) -> Text {
   }
 }
 
-// Ids and codes come from outside, so a spreadsheet mustn't run one as a formula, nor a terminal
-// obey its control characters.
+// Ids, codes and kept columns come from outside, so a spreadsheet mustn't run one as a formula, nor
+// a terminal obey its control characters.
 fn line(cells: [Text]) -> Text {
   var writer = csv.Writer.for_people(',', line_ending: :lf)
   writer.write_row(cells.map(cell => printf.replace_control_chars(cell)))
