@@ -54,23 +54,37 @@ pub fn parse<T: csv.Csv + Owned>(text: Str, shape: Shape) -> List<T> {
   rows
 }
 
-// Returns the line where a row begins, given its index in what `parse` returned for this text.
-pub fn line_of<T: csv.Csv + Owned>(text: Str, index: Int) -> Int {
-  var reader = csv.named_line_reader_with(options), rows_before = 0
+// Passes `visit` a reader at each of the rows that `parse` returned for this text, in order.
+pub fn each_row<T: csv.Csv + Owned>(text: Str, visit: fn(csv.LineReader)) {
+  var reader = csv.named_line_reader_with(options)
   for line in text.split('\n') {
     if reader.add_line("{line}\n") is not :row { continue }
 
     // `parse` skipped this row, since all of its cells are empty.
     _ = reader.decode<T>(records) catch _ { continue }
-    if rows_before == index { return reader.line }
-    rows_before += 1
+    visit(reader)
   }
-
-  panic("the text has that row")
 }
 
-// Other columns may share a name. If two had one of ours, there'd be no telling which is meant.
-fn check_header(text: Str, needed: [Text]) {
+// Returns the line where a row begins, given its index in what `parse` returned for this text.
+pub fn line_of<T: csv.Csv + Owned>(text: Str, index: Int) -> Int {
+  var lines = List<Int>()
+  each_row<T>(text, reader => lines.push(reader.line))
+  lines[index]
+}
+
+const padding = ascii_set(" \t")
+
+// Trims a cell or a heading as `parse` does.
+pub fn without_padding(cell: Str) -> Str { cell.trim_chars(padding) }
+
+// Returns the headings of a text that `parse` accepted.
+pub fn headings(text: Str) -> List<Text> {
+  reader = read_header(text) catch _ { panic("the header is valid") }
+  reader.names.map(heading => without_padding(heading))
+}
+
+fn read_header(text: Str) -> csv.LineReader {
   var reader = csv.named_line_reader_with(options)
   for line in text.split('\n') {
     if reader.add_line("{line}\n") is :invalid(kind) {
@@ -80,6 +94,12 @@ fn check_header(text: Str, needed: [Text]) {
     if not reader.names.is_empty() { break }
   }
 
+  reader
+}
+
+// Other columns may share a name. If two had one of ours, there'd be no telling which is meant.
+fn check_header(text: Str, needed: [Text]) {
+  reader = read_header(text)
   for name in needed {
     if reader.names.count(heading => heading.trim() == name) > 1 {
       fail csv.ParseError { line: reader.line, kind: :duplicate_column }
