@@ -1,6 +1,7 @@
 // Reads an earlier run's report, for the decisions that can be carried over.
 import csv
 import time { Date }
+import ./kept_columns
 import ./report
 import ./spreadsheet
 import ./verdicts { Chargeback, Lateness, ReasonCode, TransactionId, Verdict, WindowStart }
@@ -101,13 +102,14 @@ pub fn parse(bytes: [u8]) -> Decisions {
   // A run that was stopped may have left part of a row, and even part of a character.
   whole_lines = if bytes.find_last('\n') is some(at) { bytes[..at + 1] } else { bytes[..0] }
   var reader = csv.reader(spreadsheet.text_of(whole_lines), ',')
-  if not reader.next() or reader.row != cells_of(report.header()) {
+  if not reader.next() or not is_header(reader.row) {
     fail InvalidRow { line: reader.line, message: Problem.no_header.message }
   }
 
+  column_count = reader.row.size
   var rows = List<Decided>()
   while reader.next() {
-    row = read_row(reader.row) catch problem {
+    row = read_row(reader.row, column_count) catch problem {
       fail InvalidRow { line: reader.line, message: problem.message }
     }
 
@@ -117,9 +119,20 @@ pub fn parse(bytes: [u8]) -> Decisions {
   Decisions.of(rows)
 }
 
-// Returns none for a held row.
-fn read_row(cells: [Text]) -> Decided? {
-  [id, code, filed, decision, days, deadline, reason] = cells else fail Problem.wrong_cell_count
+// The earlier run may have kept any columns. Two of their names may even have been printed alike.
+fn is_header(cells: [Text]) -> Bool {
+  usual = cells.first_items(report.usual_headings.size)
+  exact_names = cells[usual.size..].filter(name => not may_stand_for_another(name))
+  kept_columns.check_names(exact_names) catch _ { return false }
+  usual == report.usual_headings
+}
+
+// Returns none for a held row. Kept cells are ignored, since this run's come from its own batch.
+fn read_row(row: [Text], column_count: Int) -> Decided? {
+  if row.size != column_count { fail Problem.wrong_cell_count }
+
+  cells = row[..report.usual_headings.size]
+  [id, code, filed, decision, days, deadline, reason] = cells else panic("there are seven headings")
   filing_date = Date.parse(filed) else fail Problem.filing_date
   if decision == "held" { return none }
   if decision != "accepted" and decision != "rejected" { fail Problem.unknown_decision }

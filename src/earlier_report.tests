@@ -72,7 +72,8 @@ test "a report needs the program's own header" {
     accepted,
     "transaction_id,reason_code,filing_date\n",
     header.replace("days,deadline", "deadline,days"),
-    header.replace("\n", ",note\n"),
+    header.replace("\n", each(",\n", ",days\n", ",note,note\n")),
+    header.replace("reason\n", each("note\n", "note,reason\n")),
     header.trim(),
   )
   expect outcome(text) == "the header isn't this program's, on line 1"
@@ -121,6 +122,33 @@ test "a rejection's figures have to agree, even if it wouldn't be carried over" 
   expect refusal_of(row.replace("2026-04-14", each("2026-04-15", "2026-04-16", "2026-03-14")))
     == "deadline: must be before the filing date, and not before the start date, on line 3"
   expect refusal_of(row.replace("2026-04-14", "2026-03-15")) == "screened"
+}
+
+// ## Kept columns
+
+fn with_cells(line: Str, cells: Str) -> Text { line.replace("\n", ",{cells}\n") }
+
+test "a report may have kept columns, and their cells make no difference" {
+  row = each(accepted, rejected)
+  kept_header = with_cells(header, "case,note")
+  expect outcome(kept_header + with_cells(row, `007,"a,b"`) + with_cells(row, "008,")) == row
+  expect outcome(kept_header + with_cells(held, "007,")) == "screened"
+}
+
+test "a decision that used a supplied record isn't carried over beside kept cells either" {
+  row = report.row(filing(), :accepted(Date.of(2026, 3, 20)), [each("", "007", "=1+1")])
+  expect outcome(report.header(["case"]) + row) == "screened"
+}
+
+test "a row needs a cell for each kept column, and no more" {
+  row = each(accepted, held)
+  expect outcome(with_cells(header, "case") + each(row, with_cells(row, "007,x")))
+    == "a row has a different number of cells than the header, on line 2"
+}
+
+test "the program's own header is valid, even if it marks its names or prints two alike" {
+  names: List<Text> = each(["=a", "'=a"], ["a\nb", "a\u{1b}b"], ["a;-b", "a;'-b"], ["a,b", "\"a"])
+  expect outcome(report.header(names) + with_cells(accepted, "1,2")) == accepted
 }
 
 // ## Any ids
