@@ -1,5 +1,5 @@
 // screen-chargebacks --rate N [--per TIME] [--cache-size SIZE] [--deliveries FILE]
-//   [--resume REPORT] [FILE]
+//   [--resume REPORT] [--keep NAME]... [FILE]
 //
 // Screens a batch of chargebacks against the acquirer's records, and prints a decision for each.
 // ACQUIRER_URL says where the acquirer's server is, and ACQUIRER_TOKEN is its token, if it needs
@@ -15,6 +15,7 @@ import ./acquirer { Acquirer }
 import ./batch
 import ./deliveries { Deliveries }
 import ./earlier_report { Decisions }
+import ./kept_columns { Column }
 import ./lookup_cache { LookupCache }
 import ./pacing
 import ./report
@@ -31,10 +32,14 @@ data Options {
   cache_size: Text = "16M",  // the memory limit for rules and records that are kept for reuse
   deliveries: cli.File?,  // CSV of delivery dates, for transactions that the acquirer has none for
   resume: cli.File?,  // an earlier run's report, whose decisions are carried over
+  keep: List<Text>,  // a column of the batch to copy into the report
 }
 
 Options is cli.Cli {
-  file as "FILE", deliveries as "--deliveries FILE", resume as "--resume REPORT"
+  file as "FILE",
+  deliveries as "--deliveries FILE",
+  resume as "--resume REPORT",
+  keep as "--keep NAME"
 }
 
 // The ways that a run can fail. Each one holds the message for the user.
@@ -55,7 +60,7 @@ fn today_in_utc() -> Date { time.date(Clock.now()) }
 
 fn parse_size(text: Str) -> Size? { Size.of(try settings.SizeBase.binary.parse_size(text)) }
 
-fn read_batch(file: cli.FileOrDash?) -> List<Chargeback> {
+fn read_batch(file: cli.FileOrDash?, keep: [Text]) -> (List<Chargeback>, List<Column>) {
   // All of the input is parsed.
   claim before batch.parse(text) {
     any io.Reader.read_all returned input { text.bytes == input }
@@ -64,7 +69,9 @@ fn read_batch(file: cli.FileOrDash?) -> List<Chargeback> {
   path = if file is some(named) { named.path() } else { none }
   bytes = io.reader_or_stdin(path).read_all() catch e { fail Failure.not_started("{e}") }
   text = bytes.utf8() else fail Failure.not_started("the batch isn't UTF-8")
-  batch.parse(text) catch e { fail Failure.not_started("the batch is invalid: {e}") }
+  chargebacks = batch.parse(text) catch e { fail Failure.not_started("the batch is invalid: {e}") }
+  kept = kept_columns.read(text, keep) catch e { fail Failure.not_started("{e}") }
+  (chargebacks, kept)
 }
 
 fn read_deliveries(file: cli.File?, today: Date) -> Deliveries {
@@ -89,9 +96,9 @@ fn print(text: Str) {
 
 // A large batch takes a while at the acquirer's rate, so each row is printed once it's decided.
 // Returns how many chargebacks were held because a lookup failed, or was given up on.
-fn screen_and_print(edit screening: Screener, chargebacks: [Chargeback]) -> Int {
+fn screen_and_print(edit screening: Screener, chargebacks: [Chargeback], kept: [Column]) -> Int {
   // **In order.** The nth row is for the nth chargeback, and has the verdict that it was given.
-  claim before report.row(listed, verdict) {
+  claim before report.row(listed, verdict, _) {
     chargebacks.get(report.row.calls.size) == listed
       and last Screener.screen(_, screened) returned given
       and screened == listed
@@ -117,15 +124,15 @@ fn screen_and_print(edit screening: Screener, chargebacks: [Chargeback]) -> Int 
     (result > 0) == Screener.screen returned :held(:lookup_failed(_) | :not_looked_up)
   }
 
-  print(report.header())
+  print(report.header(kept.map(column => column.name)))
   var unanswered = 0
-  for chargeback in chargebacks {
+  for index, chargeback in chargebacks {
     verdict = screening.screen(chargeback) catch _ {
       fail Failure.stopped("the report is incomplete: the acquirer needs a valid ACQUIRER_TOKEN")
     }
 
     if verdict is :held(:lookup_failed(_) | :not_looked_up) { unanswered += 1 }
-    print(report.row(chargeback, verdict))
+    print(report.row(chargeback, verdict, kept.map(column => column.cells[index])))
   }
 
   unanswered
@@ -146,16 +153,16 @@ fn run(options: Options) {
   claim before acquirer.at(_, rate, _) { is_stated_rate(rate, options) }
   claim before pacing.RecentRequests.new(rate) { is_stated_rate(rate, options) }
   claim never uses network except [Screener.screen]
-  claim after screen_and_print(_, _) returned _ { pacing.settle called }
-  claim after screen_and_print(_, _) failed _ { pacing.settle called }
+  claim after screen_and_print(_, _, _) returned _ { pacing.settle called }
+  claim after screen_and_print(_, _, _) failed _ { pacing.settle called }
 
   // **No decision on a date that hasn't come.** The date is read once, before the batch is. Nothing
   // that's dated later than the day after it is listed as accepted or rejected.
   claim today_in_utc.calls.size <= 1
-  claim before read_batch(_) { today_in_utc called }
+  claim before read_batch(_, _) { today_in_utc called }
   claim before Screener.screen(screening, _) { today_in_utc returned screening.today }
-  claim before screen_and_print(_, _) { Screener.new returned _ }
-  claim before report.row(listed, verdict) {
+  claim before screen_and_print(_, _, _) { Screener.new returned _ }
+  claim before report.row(listed, verdict, _) {
     // Until there's a screener, rows are only made to check an earlier report's.
     if Screener.new returned _ and verdict is not :held(_) {
       any today_in_utc returned today { time.days_between(today, listed.filing_date) <= 1 }
@@ -183,21 +190,22 @@ fn run(options: Options) {
   // There's one report, and it's on the whole batch.
   claim screen_and_print.calls.size <= 1
   claim never uses Stdout except [screen_and_print]
-  claim before screen_and_print(_, chargebacks) {
+  claim before screen_and_print(_, chargebacks, _) {
     any batch.parse(_) returned parsed { parsed == chargebacks }
   }
 
   today = today_in_utc()
   cache_bytes = parse_size(options.cache_size)
     else fail Failure.not_started("--cache-size must be a size, such as 512K or 16M")
-  chargebacks = read_batch(options.file)
+  kept_columns.check_names(options.keep) catch e { fail Failure.not_started("{e}") }
+  (chargebacks, kept) = read_batch(options.file, options.keep)
   supplied = read_deliveries(options.deliveries, today)
   earlier = read_earlier_report(options.resume)
   rate = acquirer.Rate { requests: options.rate, period: options.per }
   server = connect(rate) catch e { fail Failure.not_started("{e}") }
   var screening = Screener.new(server, chargebacks, cache_bytes, today, supplied, earlier)
   with pacing.Recent = pacing.RecentRequests.new(rate), web.Http = pacing.PacedHttp {} {
-    unanswered = screen_and_print(edit screening, chargebacks) catch failure {
+    unanswered = screen_and_print(edit screening, chargebacks, kept) catch failure {
       pacing.settle()
       fail failure
     }

@@ -630,3 +630,118 @@ test "resuming from the program's own report prints what a fresh run does" (
     expect screen_with(disputes, supplied[1], "--resume report.csv") == fresh
   })
 }
+
+// ## Kept columns
+
+fn header_with(names: Str) -> Text { report_header.replace("\n", ",{names}\n") }
+
+test "nothing is screened if a name to keep is wrong, whatever ACQUIRER_URL is" {
+  with_tool(() => {
+    (arguments, sheet, message) = each(
+      (
+        "--keep merchant",
+        "transaction_id,reason_code,filing_date,Merchant\nt1,13.1,2026-04-15,Acme\n",
+        `--keep "merchant": the batch has no column with this name`,
+      ),
+      (
+        "--keep case --keep note",
+        "note,transaction_id,reason_code,filing_date,case, note \nx,t1,13.1,2026-04-15,007,y\n",
+        `--keep "note": the batch has more than one column with this name`,
+      ),
+      (
+        "--keep reason",
+        "transaction_id,reason_code,filing_date,reason\nt1,13.1,2026-04-15,goods not received\n",
+        `--keep "reason": the report already has a column with this name`,
+      ),
+      (
+        "--keep amount --keep case --keep amount",
+        "transaction_id,reason_code,filing_date,case,amount\nt1,13.1,2026-04-15,007,12.50\n",
+        `--keep "amount": this name is given twice`,
+      ),
+      (
+        "--keep=",
+        "transaction_id,reason_code,filing_date,\nt1,13.1,2026-04-15,x\n",
+        `--keep "": a name can't be blank`,
+      ),
+    )
+    expect run_command("{each("", "ACQUIRER_URL=")} --rate 20 {arguments}", input: sheet)
+      == refusal(message)
+    expect Peers.requests.is_empty()
+  })
+}
+
+const batch_with_cases = """
+  case,transaction_id, merchant ,reason_code,filing_date,amount,note
+  007,t1,Acme,13.1,2026-04-14,12.50,x
+  008,t2,"Smith, Jones",13.1,2026-04-15, 80.00 ,x
+  ,,,,,,
+  009,t3,,13.1,2026-04-15,5.00,x
+  010,t1,Acme,13.1,2026-04-14,3.10,x
+  011,t4,Birch,13.1,2062-04-15,1.00,x
+  """
+
+const report_with_cases = """
+  transaction_id,reason_code,filing_date,decision,days,deadline,reason,merchant,case,amount
+  t1,13.1,2026-04-14,accepted,,,,Acme,007,12.50
+  t2,13.1,2026-04-15,rejected,31,2026-04-14,late from the delivery on 2026-03-15,"Smith, Jones",008,80.00
+  t3,13.1,2026-04-15,held,,,no delivery record,,009,5.00
+  t1,13.1,2026-04-14,accepted,,,,Acme,010,3.10
+  t4,13.1,2062-04-15,held,,,filed in the future,Birch,011,1.00
+  """
+
+const keep_three = "--rate 20 --keep merchant --keep case --keep amount"
+
+fn lose_delivery_of_t3() {
+  set_clock("2026-07-01T12:00:00Z")
+  Peers.has_every_id = true
+  Peers.overrides["/transactions/t3/delivery"] = FakeResponse { status: 404 }
+}
+
+test "each row has its own kept cells, in the order given, for no more requests" {
+  with_tool(() => {
+    lose_delivery_of_t3()
+    expect run_command(keep_three, input: batch_with_cases)
+      == CommandResult { stdout: "{report_with_cases}\n" }
+    expect Peers.requests.size == 7
+
+    expect run_command("--rate 20", input: batch_with_cases).exit_code == 0
+    expect requested_paths()[..7].sorted() == requested_paths()[7..].sorted()
+  })
+}
+
+test "a kept note can't add a row or run as a formula" {
+  with_tool(() => {
+    lose_delivery_of_t3()
+    rows = "t1,13.1,2026-04-14,\"Called twice.\nNo reply.\"\nt2,13.1,2026-04-14,=1+1\n"
+    expect run_command("--rate 20 --keep note", input: "{noted_header}\n{rows}") == CommandResult {
+      stdout: header_with("note")
+        + "t1,13.1,2026-04-14,accepted,,,,Called twice.\u{fffd}No reply.\n"
+        + `"t2","13.1","2026-04-14","accepted","","","","'=1+1"`
+        + "\n",
+    }
+  })
+}
+
+test "a batch with no chargebacks still gets the kept names" {
+  with_tool(() => {
+    expect run_command("--rate 20 --keep note", input: "{noted_header}\n")
+      == CommandResult { stdout: header_with("note") }
+    expect Peers.requests.is_empty()
+  })
+}
+
+test "a second pass takes its kept cells from the batch, and not from the earlier report" {
+  with_tool(() => {
+    lose_delivery_of_t3()
+    write_file("report.csv", "{report_with_cases}\n")
+    write_file("deliveries.csv", "{deliveries_header}t3,2026-03-15\n")
+    arguments = "{keep_three} --resume report.csv --deliveries deliveries.csv"
+    expected = report_with_cases.replace(
+      "held,,,no delivery record",
+      "rejected,31,2026-04-14,late from the delivery on 2026-03-15; supplied delivery 2026-03-15",
+    )
+    expect run_command(arguments, input: batch_with_cases.replace("Acme", "Elm"))
+      == CommandResult { stdout: "{expected.replace("Acme", "Elm")}\n" }
+    expect Peers.requests.size == 3
+  })
+}
