@@ -745,3 +745,71 @@ test "a second pass takes its kept cells from the batch, and not from the earlie
     expect Peers.requests.size == 3
   })
 }
+
+table Note | written: Str            | shown: Str {
+  blank    | " "                     | ""
+  number   | " 007 "                 | "007"
+  comma    | `"Smith, ""Jo"""`       | `Smith, "Jo"`
+  lines    | "\"Called.\nNo reply\"" | "Called.\u{fffd}No reply"
+  formula  | "=1+1"                  | "'=1+1"
+}
+
+table Keeping | names: List<Text> {
+  nothing     | []
+  one         | ["case"]
+  both        | ["note", "case"]
+}
+
+data Case { id: Id, code: Code, filed: Filed, note: Note, follows_gap: Bool }
+type Cases = List<Case> where it.size <= 6
+
+// A row's case is its position in `cases`.
+fn screen_cases(cases: [Case], keeping: Keeping, arguments: Str = "") -> CommandResult {
+  var sheet = "case,{noted_header}\n"
+  for number, row in cases {
+    if row.follows_gap { sheet.add(",,,,\n\n") }
+    sheet.add("{number},{row.id.cell},{row.code.cell},{row.filed.cell},{row.note.written}\n")
+  }
+
+  write_file("deliveries.csv", deliveries_header + Supplied.later.rows)
+  keep = keeping.names.map(name => "--keep {name}").join(" ")
+  run_command("--rate 100 --deliveries deliveries.csv {keep} {arguments}", input: sheet)
+}
+
+test "keeping columns only adds each row's own cells, whatever its decision" (
+  cases: Cases,
+  has_outage: Bool,
+) {
+  with_tool(() => {
+    lose_delivery_records()
+    if has_outage {
+      Peers.overrides["/reason-codes/13.1"] = FakeResponse { status: 403 }
+    }
+
+    plain = screen_cases(cases, :nothing)
+    asked = requested_paths().sorted()
+    Peers.requests.clear()
+    run = screen_cases(cases, :both)
+    expect run.exit_code == plain.exit_code and run.stderr == plain.stderr
+    expect requested_paths().sorted() == asked
+
+    var expected = csv.rows(plain.stdout, ',')
+    expected[0].append(["note", "case"])
+    for number, row in cases { expected[1 + number].append([row.note.shown, "{number}"]) }
+    expect csv.rows(run.stdout, ',') == expected
+  })
+}
+
+// The first pass has the rows in another order, so its cases differ too.
+test "resuming prints what a fresh run does, whichever columns either pass keeps" (
+  cases: Cases,
+  keeping: [Keeping; 2],
+) {
+  with_tool(() => {
+    lose_delivery_records()
+    write_file("report.csv", screen_cases(cases.reversed(), keeping[0]).stdout)
+    fresh = screen_cases(cases, keeping[1])
+    expect fresh.exit_code == 0
+    expect screen_cases(cases, keeping[1], "--resume report.csv") == fresh
+  })
+}

@@ -80,13 +80,14 @@ def make_case(rng, transaction_count):
     return [transaction, code, str(filed)] + decision
 
 
-def report_on(cases, *options):
-    """Screens the chargebacks that the cases begin with, and returns the report's rows."""
-    batch = "transaction_id,reason_code,filing_date\n"
-    batch += "".join(",".join(case[:3]) + "\n" for case in cases)
+def report_on(cases, *options, kept=()):
+    """Screens the chargebacks that the cases begin with, and returns the report's rows. A case's
+    cells after its seventh go in the batch's columns that `kept` names."""
+    batch = ",".join(["transaction_id,reason_code,filing_date", *kept]) + "\n"
+    batch += "".join(",".join(case[:3] + case[7:]) + "\n" for case in cases)
     requests.clear()
     run = subprocess.run(
-        [os.environ["PROGRAM"], *options],
+        [os.environ["PROGRAM"], *options, *(f"--keep={name}" for name in kept)],
         env={**os.environ, "ACQUIRER_URL": f"http://127.0.0.1:{server.server_port}"},
         input=batch, stdout=subprocess.PIPE, text=True, check=True,
     )
@@ -115,6 +116,13 @@ assert max(collections.Counter(path for _, path in requests).values()) == 1
 held = ["99", "2026-03-20", "held", "", "", "no rule for this reason code"]
 rows = [[f"t{number}", *held] for number in range(1, 20_001)]
 assert report_on(rows, "--rate", "20") == rows
+assert len(requests) == 1
+
+# Each row of a large batch has its own kept cell.
+rows = [[f"t{number}", *held, f"c{number}"] for number in range(1, 100_001)]
+start = time.monotonic()
+assert report_on(rows, "--rate", "20", kept=["case"]) == rows
+assert time.monotonic() - start < 10
 assert len(requests) == 1
 
 # A large second pass asks only about the row that was held.
