@@ -27,6 +27,11 @@ fn invalid(name: Str, problem: Problem) -> InvalidName {
 
 // Fails unless these names could follow the report's usual headings, given a batch that has them.
 pub fn check_names(names: [Text]) {
+  // **No heading twice.** A name is refused just if it's blank, or would repeat a heading.
+  claim succeeds == every i, name in names {
+    not name.is_blank() and not report.usual_headings.has(name) and not names[..i].has(name)
+  }
+
   var seen = Set<Str>()
   for name in names {
     if name.is_blank() { fail invalid(name, :blank) }
@@ -37,6 +42,10 @@ pub fn check_names(names: [Text]) {
 
 // `text` is a valid batch.
 pub fn read(text: Str, names: [Text]) -> List<Column> {
+  claim if succeeds {
+    result.size == names.size and every i, name in names { result[i].name == name }
+  }
+
   if names.is_empty() { return [] }
 
   headings = spreadsheet.headings(text)
@@ -52,6 +61,10 @@ pub fn read(text: Str, names: [Text]) -> List<Column> {
 }
 
 fn position_of(name: Text, headings: [Text]) -> Int {
+  // **No guessing.** A name is accepted just if exactly one column has it.
+  claim succeeds == (headings.count(heading => heading == name) == 1)
+  claim if succeeds { headings.get(result) == name }
+
   position = headings.find(name) else fail invalid(name, :no_column)
   if headings[position + 1..].has(name) { fail invalid(name, :several_columns) }
   position

@@ -105,6 +105,13 @@ fn screen_and_print(edit screening: Screener, chargebacks: [Chargeback], kept: [
       and given == verdict
   }
 
+  // **Its own cells.** The nth row has the nth cell of each kept column, under that column's name.
+  claim before report.header(names) { names == kept.map(column => column.name) }
+  claim before report.row(_, _, cells) {
+    cells.size == kept.size
+      and every i, column in kept { column.cells.get(report.row.calls.size) == cells[i] }
+  }
+
   // What's printed is the header, and then each row once.
   claim before io.write_stdout(text) {
     io.write_stdout.calls.size == report.row.calls.size
@@ -123,6 +130,9 @@ fn screen_and_print(edit screening: Screener, chargebacks: [Chargeback], kept: [
   claim if succeeds {
     (result > 0) == Screener.screen returned :held(:lookup_failed(_) | :not_looked_up)
   }
+
+  // A report that's cut short can't pass for a whole one with failed lookups.
+  claim succeeds or fails :stopped(_)
 
   print(report.header(kept.map(column => column.name)))
   var unanswered = 0
@@ -192,6 +202,18 @@ fn run(options: Options) {
   claim never uses Stdout except [screen_and_print]
   claim before screen_and_print(_, chargebacks, _) {
     any batch.parse(_) returned parsed { parsed == chargebacks }
+  }
+
+  // **Kept columns.** They're the ones that the analyst named, from the same text as the
+  // chargebacks. Nothing is set up for the acquirer until their names have been accepted.
+  claim before screen_and_print(_, _, kept) {
+    any kept_columns.read(text, names) returned columns {
+      batch.parse(text) returned _ and names == options.keep and columns == kept
+    }
+  }
+
+  claim before connect(_) {
+    kept_columns.check_names(options.keep) returned _ and kept_columns.read returned _
   }
 
   today = today_in_utc()
