@@ -46,6 +46,12 @@ pub fn read(text: Str, names: [Text]) -> List<Column> {
     result.size == names.size and every i, name in names { result[i].name == name }
   }
 
+  claim if succeeds and not names.is_empty() {
+    any spreadsheet.headings(given) returned found {
+      given == text and every name in names { found.count(heading => heading == name) == 1 }
+    }
+  }
+
   if names.is_empty() { return [] }
 
   headings = spreadsheet.headings(text)

@@ -212,6 +212,7 @@ fn run(options: Options) {
     }
   }
 
+  claim before screen_and_print(_, _, _) { kept_columns.check_names(options.keep) returned _ }
   claim before connect(_) {
     kept_columns.check_names(options.keep) returned _ and kept_columns.read returned _
   }
