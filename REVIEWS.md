@@ -64,3 +64,52 @@ README.md or NOTES.md allows each of these, and each was seen. The first four ex
 
 Also, tmp/main stops with exit code 101 if it's copied without the stet-tls file beside it. The build and
 the message both say so, but README.md doesn't.
+
+## 2027-01-07, a second review, of commit a36589a
+No new bug was found. The code hasn't changed since the review above, so its bug and its questions still
+stand. There are three more questions for the owner. The examples use the same rules and records.
+
+### What was tried
+All of it was on the built program, with a local server.
+- The cache: 400 random batches of 60 rows, each screened and then resumed, with limits from 0 to 16M, and
+  checked against a separate model. They had supplied dates, leap days, failed lookups, ids that look
+  alike or match a code, and a server that ignores case and leading zeros. No decision was wrong.
+- Over 60 odd answers: null, repeated or misspelled values, other fields of up to 40 MB, gzip, chunks, a
+  body that's cut short, and unusual statuses. Each was read rightly, or its row was held.
+- Spellings of `--rate`, `--per`, `--cache-size`, the URL and the token, rates down to one in 70 s, options
+  given twice, and other time zones.
+- Retry-After as a date, as a fraction and on a last try. A server that closes idle connections, drops
+  reused ones, or fails 30% of its requests. A run that's suspended for 13 s. The rate held.
+- Files through links and pipes, one run piped into another's `--resume`, a batch that's replaced during a
+  run or appended to itself, closed or non-blocking output, signals, UTF-16 and CR line endings.
+- 16,000 columns, 300,000 notes that span lines, a million empty rows, and 500,000 copies of one
+  chargeback. Each took under 4 s, and memory was close to README.md's figures.
+
+### For the owner to decide
+Each was seen. An owner could fairly have wanted any of them.
+
+1. **Should `--deliveries` or `--resume` be refused if it's given twice?** Only the last file is read, with
+   exit code 0 and no warning, though `--keep` does add up. Say that a.csv has `t3,2026-03-15`, and the
+   batch has `t3,13.1,2026-04-14`. With `--deliveries a.csv --deliveries b.csv`:
+   - If b.csv doesn't mention t3, it's held with `no delivery record`.
+   - If b.csv has `t3,2026-02-02`, it's rejected, and with the files swapped it's accepted. README.md has
+     those two rows refused if they're in one file.
+2. **Should a few bad transactions be able to stop every second pass?** The server hangs on h1 to h5, and
+   answers for all others. The batch has a good row after each of those, and then t1 and t3. The first
+   run reaches the end, but t1 gets a 503 and t3 has no delivery record. With `--resume` the good rows
+   are carried over, so the five timeouts are now in a row. t1, which the server would now answer, and
+   t3, whose date is now supplied, are held as `not looked up, because the acquirer stopped answering`.
+   Resuming again, as README.md advises for exit code 1, took another 152 s and ended the same way.
+3. **Should stray quotes be refused when only one line looks like a chargeback?** README.md names commas
+   and quoted dates as the limit, but a row is also lost without either, with exit code 0. Here t2 isn't
+   listed, though without the quotes its date would refuse the batch:
+
+       transaction_id,reason_code,filing_date,note
+       t1,13.1,2026-04-14,"box
+       t2,13.1,04/15/2026,screen 15"
+
+   A header that ends in `"note` hides the first chargeback in the same way, if that one ends in `15"`.
+
+Also, a 401 for one of a transaction's records is missed if the other record's lookup has already failed.
+With a 403 for each authorization and a slower 401 for each delivery, the run went on, held every row and
+exited with 1. README.md says that a refused token stops the run.
