@@ -813,3 +813,48 @@ test "resuming prints what a fresh run does, whichever columns either pass keeps
     expect screen_cases(cases, keeping[1], "--resume report.csv") == fresh
   })
 }
+
+// ## Impossible delivery dates
+
+// Every transaction was made on 2026-02-01, and both codes have 30 days.
+fn deliver_on(dates: [(Str, Str)]) {
+  set_clock("2026-07-01T12:00:00Z")
+  Peers.has_every_id = true
+  Peers.overrides["/reason-codes/10.4"] = FakeResponse {
+    body: `{"code":"10.4","window_days":30,"runs_from":"transaction"}`,
+  }
+
+  for (id, date) in dates {
+    Peers.overrides["/transactions/{id}/delivery"] = FakeResponse {
+      body: "\{\"transaction_id\":\"{id}\",\"delivery_date\":\"{date}\"\}",
+    }
+  }
+}
+
+const report_on_impossible_dates = """
+  p1,13.1,2026-03-20,held,,,delivery is dated before the transaction
+  p1,10.4,2026-03-20,rejected,47,2026-03-03,late from the transaction on 2026-02-01
+  p2,13.1,2026-03-02,accepted,,,
+  p2,13.1,2026-03-20,held,,,delivery is dated before the transaction
+  p3,13.1,2026-02-20,held,,,delivery is dated in the future
+  p3,13.1,2026-01-20,held,,,filed before the transaction date
+  p3,10.4,2026-02-20,accepted,,,
+  p4,13.1,2026-06-30,accepted,,,
+  p5,13.1,2026-06-30,held,,,delivery is dated in the future
+  """
+
+test "an impossible delivery date holds a chargeback, even if another date is supplied" {
+  with_tool(() => {
+    deliver_on([
+      ("p1", "0001-01-01"),
+      ("p2", "2026-01-31"),
+      ("p3", "9999-12-31"),
+      ("p4", "2026-07-02"),
+      ("p5", "2026-07-03"),
+    ])
+    write_file("deliveries.csv", "{deliveries_header}p1,2026-03-15\np3,2026-03-15\n")
+    arguments = each("", "--deliveries deliveries.csv")
+    expect screen(batch_rows_of(report_on_impossible_dates), arguments)
+      == CommandResult { stdout: "{report_header}{report_on_impossible_dates}\n" }
+  })
+}
