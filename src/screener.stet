@@ -130,6 +130,13 @@ pub fn Screener.screen(edit self, chargeback: Chargeback) -> Verdict {
     succeeds and result is :held(:filed_in_future) and not has_asked_acquirer()
   }
 
+  // Nor is anything decided on a delivery that hasn't come.
+  claim every verdicts.judge(_, rule, records, _) returned verdict {
+    if rule.runs_from is :delivery and records.delivery_date is some(delivered) {
+      verdict is :held(_) or not is_after_tomorrow(delivered, @today)
+    }
+  }
+
   // **Giving up.** After five timeouts in a row, nothing is looked up, and whatever isn't carried
   // over is held. Until then, any other outcome starts the count again.
   claim if not (old self).carries_over(chargeback) {

@@ -127,6 +127,11 @@ pub fn judge(
       and time.days_between(bought, chargeback.filing_date) > rule.window_days
   }
 
+  // Nor is anyone turned away on a window that began before they were charged.
+  claim if result is :rejected(late, _) {
+    records.transaction_date is some(bought) and bought <= late.start
+  }
+
   // **No harm to a merchant.** Nothing is accepted once a whole window has passed since both the
   // sale and the delivery.
   claim if result is :accepted(_) {
