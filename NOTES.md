@@ -6,8 +6,9 @@ None.
 ## Rules that must always hold
 1. A chargeback filed on the last day of its window is accepted, and one filed a day later is
    rejected, with the right day count and deadline. The exceptions are held: a filing in the future,
-   one before the transaction, one that's late only because the delivery is dated before the
-   transaction, and any whose supplied delivery is dated before the transaction.
+   one before the transaction, one that's late from a delivery that's dated before the transaction,
+   one whose window runs from a delivery that's later than tomorrow, and any whose supplied delivery
+   is dated before the transaction.
 2. A non-receipt window is counted from delivery, and any other from the transaction date.
 3. A chargeback with no delivery record, the acquirer's or a supplied one, is held, under every reason
    code. Nothing is accepted or rejected on facts that are missing or couldn't be fetched.
@@ -24,10 +25,12 @@ None.
     for another transaction.
 12. If the acquirer's answers haven't changed and no lookup fails, resuming from the program's own
     report prints just what a fresh run would, whichever columns either run keeps. A decision from any
-    other valid report is trusted.
+    other valid report is trusted, as is one from an earlier version.
 13. Each row shows the kept cells of its own chargeback in the batch, even if another has the same id,
     code and filing date. The limit on finding stray quotes applies, as in rule 5.
 14. Keeping a column never changes a decision, or what's asked of the acquirer.
+15. No chargeback is newly rejected on a delivery date that's before its transaction, or newly decided
+    on one that's later than tomorrow. A decision that's carried over isn't new.
 
 ## Other rules
 - The acquirer's API is the one in README.md. Its dates are calendar dates, so the acquirer chooses
@@ -36,9 +39,8 @@ None.
   split it. Nor does a run know of a Retry-After that an earlier one was given.
 - A non-receipt code is one whose rule says that its window runs from delivery.
 - A chargeback filed before its transaction date is held, since one of the dates must be wrong.
-- If the delivery is dated before the transaction, a non-receipt filing that's late from both dates
-  is rejected, with the deadline from delivery, even if that date is a placeholder such as 0001-01-01.
-- A non-receipt chargeback filed before the goods arrived isn't late, so it's accepted.
+- A non-receipt chargeback filed before the goods arrived isn't late, so it's accepted, unless the
+  delivery is later than tomorrow.
 - A chargeback whose reason code has no rule is held, and its records aren't fetched.
 - One invalid row refuses the whole batch before any request, and the message gives its line. Columns
   may be in any order, other columns are ignored, and so are spaces around a cell. Only the three

@@ -9,6 +9,8 @@ const transactions: List<(Text, Text, Text)> = [
   ("t2", "2026-02-01", "2026-03-15"),
   ("undelivered", "2026-01-01", ""),
   ("unsent", "2026-02-01", ""),
+  ("backdated", "2026-02-01", "2026-01-21"),
+  ("postdated", "2026-02-01", "2027-01-02"),
 ]
 
 // Returns the body that a healthy server sends for this path, or none for a 404.

@@ -67,6 +67,7 @@ fn explain(reason: HoldReason) -> Text {
     :no_delivery => "no delivery record"
     :filed_before_transaction => "filed before the transaction date"
     :delivered_before_transaction => "delivery is dated before the transaction"
+    :delivered_in_future => "delivery is dated in the future"
     :supplied_before_transaction => "supplied delivery is dated before the transaction"
   }
 }

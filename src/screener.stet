@@ -5,7 +5,7 @@ import ./acquirer { Acquirer }
 import ./deliveries { Deliveries }
 import ./earlier_report { Decisions }
 import ./lookup_cache { LookupCache, RuleAnswer }
-import ./verdicts { Chargeback, Records, Rule, Verdict }
+import ./verdicts { Chargeback, Records, Rule, Verdict, is_after_tomorrow }
 
 // Once this many chargebacks in a row are held because a request timed out, no more is sent.
 const max_timeouts_in_a_row = 5
@@ -91,10 +91,6 @@ spec fn has_timed_out() -> Bool {
 
 spec fn has_asked_acquirer() -> Bool { Acquirer.rule called or Acquirer.records called }
 
-spec fn is_after_tomorrow(date: Date, today: Date) -> Bool {
-  time.epoch_day(date) > time.epoch_day(today) + 1
-}
-
 spec fn Screener.carries_over(self, chargeback: Chargeback) -> Bool {
   @earlier.verdict_on(chargeback) is not none
     and not is_after_tomorrow(chargeback.filing_date, @today)
@@ -119,7 +115,7 @@ pub fn Screener.screen(edit self, chargeback: Chargeback) -> Verdict {
       :held(:lookup_failed(_)) => has_lookup_failed()
       :held(:not_looked_up) => old @timeouts_in_a_row >= 5
       :held(:unknown_reason_code) => is_known_rule(old @cache, chargeback.reason_code, none)
-      else => any verdicts.judge(judged, _, _, _) returned verdict {
+      else => any verdicts.judge(judged, _, _, _, _) returned verdict {
         judged == chargeback and verdict == result
       }
     }
@@ -131,7 +127,7 @@ pub fn Screener.screen(edit self, chargeback: Chargeback) -> Verdict {
   }
 
   // Nor is anything decided on a delivery that hasn't come.
-  claim every verdicts.judge(_, rule, records, _) returned verdict {
+  claim every verdicts.judge(_, rule, records, _, _) returned verdict {
     if rule.runs_from is :delivery and records.delivery_date is some(delivered) {
       verdict is :held(_) or not is_after_tomorrow(delivered, @today)
     }
@@ -151,13 +147,15 @@ pub fn Screener.screen(edit self, chargeback: Chargeback) -> Verdict {
   }
 
   // **The facts.** A chargeback is only judged on answers that were just fetched, or were kept.
-  claim before verdicts.judge(_, rule, records, _) {
+  claim before verdicts.judge(_, rule, records, _, _) {
     is_known_rule(old @cache, chargeback.reason_code, rule)
       and is_known_records(old @cache, records)
   }
 
+  claim before verdicts.judge(_, _, _, _, today) { today == old @today }
+
   // **No other transaction's date.** What's supplied is what the analyst gave for this very id.
-  claim before verdicts.judge(judged, _, _, supplied) {
+  claim before verdicts.judge(judged, _, _, supplied, _) {
     supplied == (old @supplied).get(judged.transaction_id)
   }
 
@@ -203,7 +201,7 @@ pub fn Screener.screen(edit self, chargeback: Chargeback) -> Verdict {
 fn Screener.look_up_and_judge(edit self, chargeback: Chargeback) -> Verdict {
   rule = @rule(chargeback.reason_code) else return :held(:unknown_reason_code)
   records = @records(chargeback.transaction_id)
-  verdicts.judge(chargeback, rule, records, @supplied.get(chargeback.transaction_id))
+  verdicts.judge(chargeback, rule, records, @supplied.get(chargeback.transaction_id), @today)
 }
 
 fn Screener.rule(edit self, code: Str) -> Rule? {

@@ -7,6 +7,8 @@ import ./report
 
 with fake_net, Http = client.new_pool(quiet: true)
 
+const current_day = 364
+
 // Every chargeback here is filed some number of days into 2026.
 fn day_of_2026(offset: Int) -> Date {
   Date.of(2026, 1, 1)?.plus_days(offset) else panic("a test's date is valid")
@@ -35,7 +37,7 @@ fn verdicts_on(
 ) -> List<Verdict> {
   {
     server = acquirer.at(fake_acquirer.url, acquirer.Rate { requests: 100, period: 1s })
-    today = day_of_2026(364)
+    today = day_of_2026(current_day)
     var screener = Screener.new(server, batch, cache_bytes, today, supplied, Decisions.empty())
     batch.map(chargeback => screener.screen(chargeback))
   } catch _ {
@@ -90,6 +92,8 @@ table Sale    | id: Str       | bought: Int? | delivered: Int? {
   second      | "t2"          | 31           | 73
   undelivered | "undelivered" | 0            | none
   late_sale   | "unsent"      | 31           | none
+  backdated   | "backdated"   | 31           | 20
+  postdated   | "postdated"   | 31           | 366
   unknown     | "13.1"        | none         | none
 }
 
@@ -120,13 +124,15 @@ fn expected(dispute: Dispute, supply: Supply) -> Text {
 
   start = if dispute.reason is :non_receipt { delivered } else { bought }
   note = if is_supplied { " on {day_of_2026(delivered)}" } else { "" }
+  if start > current_day + 1 { return "held" }
   if dispute.day <= start + window { return "accepted{note}" }
+  if start < bought { return "held" }
   "rejected {dispute.day - start} {day_of_2026(start + window)}{note}"
 }
 
 test "a batch matches the model, whatever is supplied and the cache has room for" (
   disputes: Disputes,
-  supplies: [Supply; 5],
+  supplies: [Supply; 7],
   cache_bytes: CacheBytes,
 ) {
   batch = disputes.map(dispute => filing(dispute.sale.id, dispute.reason.code, dispute.day))

@@ -38,10 +38,15 @@ pub type HoldReason =
   | no_delivery
   | filed_before_transaction
   | delivered_before_transaction
+  | delivered_in_future
   | supplied_before_transaction
 
 // `today` is the date in UTC. Tomorrow is allowed, since it has already begun in some time zones.
 pub fn is_in_future(date: Date, today: Date) -> Bool { time.days_between(today, date) > 1 }
+
+pub spec fn is_after_tomorrow(date: Date, today: Date) -> Bool {
+  time.epoch_day(date) > time.epoch_day(today) + 1
+}
 
 // The spec's wording: a window of n days admits a filing on the start date plus n, and no later.
 spec fn is_in_time(filed: Date, start: Date, window_days: Int) -> Bool {
@@ -66,6 +71,7 @@ pub fn judge(
   rule: Rule,
   records: Records,
   supplied: SuppliedDelivery?,
+  today: Date,
 ) -> Verdict {
   proved require rule.code == chargeback.reason_code
   proved require records.transaction_id == chargeback.transaction_id
@@ -77,8 +83,8 @@ pub fn judge(
     result is :held(_)
   }
 
-  // **The window.** Unless its dates are out of order, a chargeback is accepted if it's in time,
-  // and rejected otherwise.
+  // **The window.** Unless its dates are impossible, a chargeback is accepted if it's in time, and
+  // rejected otherwise.
   claim if records.transaction_date is some(bought)
       and delivery_date(records, supplied) is some(delivered) {
     if chargeback.filing_date < bought {
@@ -92,13 +98,14 @@ pub fn judge(
         } else {
           result is :rejected(late, _) and late.start == bought
         }
-        :delivery => if is_in_time(chargeback.filing_date, delivered, rule.window_days) {
+        :delivery => if is_after_tomorrow(delivered, today) {
+          result is :held(:delivered_in_future)
+        } else if is_in_time(chargeback.filing_date, delivered, rule.window_days) {
           result is :accepted(_)
-        } else if bought <= delivered
-            or not is_in_time(chargeback.filing_date, bought, rule.window_days) {
+        } else if bought <= delivered {
           result is :rejected(late, _) and late.start == delivered
         } else {
-          result is :held(_)
+          result is :held(:delivered_before_transaction)
         }
       }
     }
@@ -149,18 +156,18 @@ pub fn judge(
   }
 
   delivered = records.delivery_date else supplied_date else return :held(:no_delivery)
-  days_since_sale = time.days_between(bought, chargeback.filing_date)
-  if days_since_sale < 0 { return :held(:filed_before_transaction) }
+  if chargeback.filing_date < bought { return :held(:filed_before_transaction) }
   if supplied_date is some(date) and date < bought { return :held(:supplied_before_transaction) }
 
   start = match rule.runs_from {
     :transaction => bought
+    :delivery if is_in_future(delivered, today) => return :held(:delivered_in_future)
     :delivery => delivered
   }
 
   days = time.days_between(start, chargeback.filing_date)
   if days <= rule.window_days { return :accepted(supplied_date) }
-  if days_since_sale <= rule.window_days { return :held(:delivered_before_transaction) }
+  if start < bought { return :held(:delivered_before_transaction) }
 
   deadline = start.plus_days(rule.window_days) else panic("the deadline is before the filing date")
   :rejected(Lateness { runs_from: rule.runs_from, start, days, deadline }, supplied_date)

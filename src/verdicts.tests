@@ -8,6 +8,7 @@ fn verdict_on(
   delivered: Str,
   filed: Str,
   supplied: SuppliedDelivery? = none,
+  today: Str = "9999-12-31",
 ) -> Verdict {
   judge(
     Chargeback { transaction_id: "t1", reason_code: "c1", filing_date: day(filed) },
@@ -18,6 +19,7 @@ fn verdict_on(
       delivery_date: Date.read(delivered),
     },
     supplied,
+    day(today),
   )
 }
 
@@ -75,10 +77,18 @@ test "a filing before the sale is held, but one before delivery is in time" {
 
 test "a delivery before the sale can't shorten the cardholder's window" {
   expect verdict_on(:delivery, 30, "2026-01-10", "2026-01-01", "2026-01-31") == :accepted(none)
-  expect verdict_on(:delivery, 30, "2026-01-10", "2026-01-01", each("2026-02-01", "2026-02-09"))
+  filed = each("2026-02-01", "2026-02-09", "2026-02-10", "2036-02-10")
+  expect verdict_on(:delivery, 30, "2026-01-10", "2026-01-01", filed)
     == :held(:delivered_before_transaction)
-  expect verdict_on(:delivery, 30, "2026-01-10", "2026-01-01", "2026-02-10")
-    == rejection(:delivery, "2026-01-01", 40, "2026-01-31")
+}
+
+test "a window can run from a delivery that's dated tomorrow, but no later" {
+  expect verdict_on(:delivery, 30, "2026-01-05", "2026-07-02", "2026-05-01", today: "2026-07-01")
+    == :accepted(none)
+  expect verdict_on(:delivery, 30, "2026-01-05", "2026-07-03", "2026-05-01", today: "2026-07-01")
+    == :held(:delivered_in_future)
+  expect verdict_on(:delivery, 30, "", "2026-07-03", "2026-05-01", today: "2026-07-01")
+    == :held(:no_authorization)
 }
 
 // ## Supplied deliveries
