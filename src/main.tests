@@ -858,3 +858,20 @@ test "an impossible delivery date holds a chargeback, even if another date is su
       == CommandResult { stdout: "{report_header}{report_on_impossible_dates}\n" }
   })
 }
+
+// ## Options that are given twice
+
+test "a second file of deliveries, or a second report, is refused" {
+  with_tool(() => {
+    write_file("a.csv", "{deliveries_header}t3,2026-03-15\n")
+    write_file("b.csv", "{deliveries_header}t3,2026-02-02\n")
+    write_file("first.csv", "{report_header}t1,13.1,2026-04-14,accepted,,,\n")
+    (arguments, row, option) = each(
+      ("--rate 20 --deliveries a.csv --deliveries b.csv", "t3,13.1,2026-04-14", "--deliveries"),
+      ("--resume first.csv --rate 20 --resume=first.csv", "t1,13.1,2026-04-14", "--resume"),
+    )
+    run = run_command("{each("", "ACQUIRER_URL=")} {arguments}", input: "{batch_header}{row}\n")
+    expect run.exit_code == 2 and run.stdout == "" and run.stderr.contains(option)
+    expect Peers.requests.is_empty()
+  })
+}
