@@ -875,3 +875,43 @@ test "a second file of deliveries, or a second report, is refused" {
     expect Peers.requests.is_empty()
   })
 }
+
+table Option | name_and_value: (Str, Str) | is_file: Bool {
+  deliveries | ("--deliveries", "a.csv")  | true
+  resume     | ("--resume", "first.csv")  | true
+  rate       | ("--rate", "20")           | false
+  per        | ("--per", "2s")            | false
+  cache_size | ("--cache-size", "1M")     | false
+}
+
+data Use { option: Option, is_joined: Bool }
+type Uses = List<Use> where it.size <= 5
+
+// The batch's file and its kept column are named like options, but aren't any.
+test "every file that's named is used, or the run is refused" (uses: Uses) {
+  with_tool(() => {
+    write_file("a.csv", "{deliveries_header}unsent,2026-03-15\n")
+    write_file("first.csv", "{report_header}t9,13.1,2026-04-14,accepted,,,\n")
+    write_file(
+      "--resume",
+      "--deliveries,{batch_header},unsent,13.1,2026-04-14\n,t9,13.1,2026-04-14",
+    )
+    words = uses.map(use => {
+      (name, value) = use.option.name_and_value
+      "{name}{if use.is_joined { "=" } else { " " }}{value}"
+    })
+
+    run = run_command("--rate 100 --keep=--deliveries {words.join(" ")} -- --resume")
+    repeated = Option.all.filter(option => {
+      option.is_file and uses.count(use => use.option == option) > 1
+    })
+
+    if repeated.is_empty() {
+      expect run.exit_code == 0
+      expect run.stdout.count("accepted") == uses.count(use => use.option.is_file)
+    } else {
+      expect run.exit_code == 2 and run.stdout == "" and Peers.requests.is_empty()
+      expect repeated.any(option => run.stderr.contains(option.name_and_value.0))
+    }
+  })
+}
