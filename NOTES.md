@@ -62,6 +62,8 @@ None.
   A `'` that isn't such a mark, as in `O'Brien`, doesn't stop a row from being carried over.
 - An earlier report's header may go on with any names that `--keep` allows. Each row needs a cell for
   each of them, but what's in those cells is ignored.
+- A second `--deliveries` or `--resume` is refused before any file is read, even if it names the same
+  file. If `--rate`, `--per` or `--cache-size` is repeated, its last value is used.
 - ACQUIRER_URL has to be set even if every row is carried over.
 - A `--keep` name that's blank, repeated or a usual heading is refused before the batch is read. One
   that doesn't name exactly one column is only reported if the batch is valid. Spaces in a name count.

@@ -60,6 +60,16 @@ fn today_in_utc() -> Date { time.date(Clock.now()) }
 
 fn parse_size(text: Str) -> Size? { Size.of(try settings.SizeBase.binary.parse_size(text)) }
 
+// cli keeps only an option's last value, and its `reject_repeats` would refuse a second --rate too.
+// It has accepted these arguments, so none before a `--` that looks like an option is a value.
+fn check_given_once(name: Str) {
+  arguments = Env.args()
+  end = arguments.find_where(argument => argument == "--") else arguments.size
+  if arguments[..end].count(argument => argument.cut('=').0 == name) > 1 {
+    fail Failure.not_started("{name} can't be given more than once")
+  }
+}
+
 fn read_batch(file: cli.FileOrDash?, keep: [Text]) -> (List<Chargeback>, List<Column>) {
   // All of the input is parsed.
   claim before batch.parse(text) {
@@ -218,6 +228,8 @@ fn run(options: Options) {
   }
 
   today = today_in_utc()
+  check_given_once("--deliveries")
+  check_given_once("--resume")
   cache_bytes = parse_size(options.cache_size)
     else fail Failure.not_started("--cache-size must be a size, such as 512K or 16M")
   kept_columns.check_names(options.keep) catch e { fail Failure.not_started("{e}") }
