@@ -915,3 +915,65 @@ test "every file that's named is used, or the run is refused" (uses: Uses) {
     }
   })
 }
+
+// ## A second pass over rows that timed out
+
+fn answer_records_of(ids: [Str], response: FakeResponse) {
+  for id in ids {
+    for record in ["authorization", "delivery"] {
+      Peers.overrides["/transactions/{id}/{record}"] = response
+    }
+  }
+}
+
+fn filings_of(ids: Str) -> Text { ids.words().map(id => "{id},13.1,2026-04-14\n").join("") }
+
+// Returns the ids of the rows that end in this way.
+fn ids_ending(run: CommandResult, ending: Str) -> Text {
+  run.stdout.lines().filter(row => row.ends_with(ending)).map(row => row.cut(',').0).join(" ")
+}
+
+const scattered_ids = "h1 g1 h2 g2 h3 g3 h4 g4 h5 g5 t1 t3"
+const no_response = " record: no response arrived in time"
+
+// The server never answers for h1 to h5, and has a passing fault for t1.
+fn make_first_pass() {
+  lose_delivery_of_t3()
+  answer_records_of(["h1", "h2", "h3", "h4", "h5"], FakeResponse { delay_ms: 3_600_000 })
+  answer_records_of(["t1"], FakeResponse { status: 503 })
+  first = screen(filings_of(scattered_ids))
+  expect ids_ending(first, no_response) == "h1 h2 h3 h4 h5"
+  expect ids_ending(first, "503") == "t1" and ids_ending(first, "no delivery record") == "t3"
+
+  write_file("first.csv", first.stdout)
+  Peers.overrides.retain((path, _) => not path.contains("/t1/"))
+  Peers.requests.clear()
+}
+
+test "a second pass gets past five rows that time out again" {
+  with_tool(() => {
+    make_first_pass()
+    write_file("deliveries.csv", "{deliveries_header}t3,2026-03-15\n")
+    run = screen(filings_of(scattered_ids), "--resume first.csv --deliveries deliveries.csv")
+    expect ids_ending(run, no_response) == "h1 h2 h3 h4 h5"
+    expect ids_ending(run, "accepted,,,") == "g1 g2 g3 g4 g5 t1"
+    expect ids_ending(run, "accepted,,,supplied delivery 2026-03-15") == "t3"
+    expect not requested_paths().any(path => path.contains("/g"))
+    expect run.exit_code == 1
+    expect run.stderr.ends_with("screen-chargebacks: 5 of 12 held because a lookup failed\n")
+  })
+}
+
+test "a second pass still gives up after five new timeouts" {
+  with_tool(() => {
+    make_first_pass()
+    Peers.overrides.clear()
+    Peers.only_answered_id = "nobody"
+    run = screen(filings_of("{scattered_ids} n1 n2 n3 n4"), "--resume first.csv")
+    expect ids_ending(run, no_response) == "h1 h2 h3 h4 h5 t1 t3 n1 n2 n3"
+    expect ids_ending(run, "accepted,,,") == "g1 g2 g3 g4 g5"
+    expect ids_ending(run, not_looked_up) == "n4"
+    expect not requested_paths().any(path => path.contains("/n4/"))
+    expect run.exit_code == 1
+  })
+}
