@@ -34,14 +34,16 @@ fn verdicts_on(
   batch: [Chargeback],
   cache_bytes: Size,
   supplied: Deliveries = Map(),
+  earlier_rows: Str = "",
 ) -> List<Verdict> {
   {
+    earlier = earlier_report.parse(report.header() + earlier_rows)
     server = acquirer.at(fake_acquirer.url, acquirer.Rate { requests: 100, period: 1s })
     today = day_of_2026(current_day)
-    var screener = Screener.new(server, batch, cache_bytes, today, supplied, Decisions.empty())
+    var screener = Screener.new(server, batch, cache_bytes, today, supplied, earlier)
     batch.map(chargeback => screener.screen(chargeback))
   } catch _ {
-    panic("the URL is valid, and the server needs no token")
+    panic("the URL and the report are valid, and the server needs no token")
   }
 }
 
@@ -153,8 +155,8 @@ test "a batch matches the model, whatever is supplied and the cache has room for
 
 const not_looked_up = "not looked up, because the acquirer stopped answering"
 
-fn report_rows(batch: [Chargeback]) -> List<Text> {
-  given = verdicts_on(batch, 1 << 20)
+fn report_rows(batch: [Chargeback], earlier_rows: Str = "") -> List<Text> {
+  given = verdicts_on(batch, 1 << 20, earlier_rows: earlier_rows)
   List.filled_by(batch.size, i => report.row(batch[i], given[i]))
 }
 
@@ -240,4 +242,80 @@ test "any other outcome starts the count again, and none ends the giving up" {
   check_giving_up(
     [Fate.repeated] + four + [fate] + four + [:stalled_body, fate, :repeated, :answered]
   )
+}
+
+// ## A second pass over rows that timed out
+
+// Rows that have one fate now, and had another in the earlier pass, if they were in it.
+data Rerun { earlier: Fate?, now: Streak }
+type Reruns = List<Rerun> where it.size <= 4
+
+fn check_second_pass(reruns: [Rerun]) {
+  var batch = List<Chargeback>(), fates = List<Fate>(), earlier_rows = ""
+  var decided = Set<Chargeback>(), timed_out = Set<Chargeback>()
+  for rerun in reruns {
+    first = batch.size
+    fates.grow_by(rerun.now.length, rerun.now.fate)
+    for i in first..fates.size { batch.push(fates[i].chargeback(i)) }
+
+    // The earlier report has just what the program gives a row with that fate.
+    earlier = rerun.earlier else continue
+    verdict = serve(fated_reply, () => verdicts_on([earlier.chargeback(0)], 0)).result[0]
+    for chargeback in batch[first..] {
+      earlier_rows.add(report.row(chargeback, verdict))
+      if verdict is :accepted(_) { decided.add(chargeback) }
+      if earlier.is_timeout { timed_out.add(chargeback) }
+    }
+  }
+
+  var new_timeouts = 0
+  for i, row in serve(fated_reply, () => report_rows(batch, earlier_rows)).result {
+    if decided.has(batch[i]) and fates[i] is not :in_the_future {
+      expect row.contains("accepted")
+    } else if new_timeouts == 5 {
+      expect row.contains(if fates[i] is :in_the_future { fates[i].says } else { not_looked_up })
+    } else {
+      expect row.contains(fates[i].says)
+      if not fates[i].is_timeout {
+        new_timeouts = 0
+      } else if not timed_out.has(batch[i]) {
+        new_timeouts += 1
+      }
+    }
+  }
+}
+
+fn rerun(earlier: Fate?, now: Fate, length: StreakLength = 1) -> Rerun {
+  Rerun { earlier, now: Streak { fate: now, length } }
+}
+
+// Rows that always time out come between the drawn ones, and those at the end show the count.
+test "a second pass gives up just after five timeouts in a row that are new" (
+  reruns: Reruns,
+  hanging: StreakLength,
+) {
+  var mixed = List<Rerun>()
+  for drawn in reruns {
+    mixed.append([drawn, rerun(:silent_records, :silent_records, hanging)])
+  }
+
+  check_second_pass(mixed + [rerun(none, :silent_rule, 6)])
+}
+
+test "only a row that times out in both passes, in any way, leaves the count as it is" {
+  fate = each(Fate.all)
+  (earlier, now) = each((fate, Fate.silent_records), (Fate.silent_records, fate))
+  check_second_pass([
+    rerun(none, :silent_rule, 4),
+    rerun(earlier, now),
+    rerun(none, :silent_rule),
+    rerun(:silent_rule, :answered),
+  ])
+}
+
+test "a second pass gets past rows whose connections timed out" {
+  batch = List.filled_by(6, i => Fate.silent_records.chargeback(i))
+  first = serve(healthy_reply, () => report_rows(batch[..5]), connect_ms: [60_000]).result
+  expect serve(fated_reply, () => report_rows(batch, first.join(""))).result
+    .all(row => row.contains(Fate.silent_records.says))
 }
