@@ -77,6 +77,9 @@ None.
   waiting for the response or the rest of its body. A 408 or a 504 is an answer, so it starts the count
   again, as does a row that needs no request, unless it's carried over. After giving up, the cache
   isn't used either.
+- A row timed out in an earlier report if its reason there is the program's own for any of those
+  timeouts. It needn't time out in the same way again. `not looked up` isn't a timeout. The id and code
+  are compared as the report prints them, so ids that it prints alike share their timeouts.
 - A server that answers 403 has each row tried and held in turn.
 - A Retry-After is obeyed for up to a day, and then the request is tried again if it has a try left.
   With a 429 or a 503 it pauses every request, and with another status only that request's retry.

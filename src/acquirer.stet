@@ -153,3 +153,20 @@ fn is_timeout(e: error.Error) -> Bool {
     or e.cause is :timed_out
     or e.operator_message().ends_with("{web.Truncation.timed_out.reason()}")
 }
+
+// Whether this is the message of a lookup that `:timed_out`, which is all that a report has of it.
+pub fn is_timeout_message(message: Str) -> Bool {
+  (subject, some(cause)) = message.cut_text(": ") else return false
+  subject.starts_with("can't get the ") and timeout_causes.has(cause)
+}
+
+const timeout_causes: List<Text> = [
+  words_for(:not_sent(:timed_out)),
+  words_for(:timed_out),
+  words_for(:truncated(200, :timed_out)),
+]
+
+fn words_for(take outcome: web.SendResult) -> Text {
+  _ = outcome.require_success(web.Request {}) catch e { return e.operator_message() }
+  panic("a timeout isn't a success")
+}

@@ -1,6 +1,8 @@
-// Reads an earlier run's report, for the decisions that can be carried over.
+// Reads an earlier run's report, for the decisions that can be carried over and the rows that
+// timed out.
 import csv
 import time { Date }
+import ./acquirer
 import ./kept_columns
 import ./report
 import ./spreadsheet
@@ -21,8 +23,13 @@ spec fn is_possible(chargeback: Chargeback, verdict: Verdict) -> Bool {
   }
 }
 
+// A row that's held for a timeout. Its id and code are as the report has them, and may be blank.
+data TimedOut { id: Text, code: Text, filing_date: Date }
+
+type Row = decided(Decided) | timed_out(TimedOut) | held_otherwise
+
 // A chargeback's verdict is none if it has decisions, but they can't be carried over.
-pub type Decisions { by_chargeback: Map<Chargeback, Verdict?> }
+pub type Decisions { by_chargeback: Map<Chargeback, Verdict?>, timeouts: Set<TimedOut> }
   // **No harm.** Nothing that's carried over is a hold, rests on a supplied date or has impossible
   // figures.
   claim every chargeback: Chargeback {
@@ -33,11 +40,12 @@ pub type Decisions { by_chargeback: Map<Chargeback, Verdict?> }
 
 pub fn Decisions.empty() -> Decisions {
   claim every chargeback: Chargeback { result.verdict_on(chargeback) is none }
+  claim result.has_no_timeouts()
 
-  Decisions { by_chargeback: Map() }
+  Decisions { by_chargeback: Map(), timeouts: Set() }
 }
 
-fn Decisions.of(rows: [Decided]) -> Decisions {
+fn Decisions.of(rows: [Decided], take timeouts: Set<TimedOut>) -> Decisions {
   // **No mix-ups.** A verdict comes from a row for that very chargeback.
   claim every chargeback: Chargeback {
     if result.verdict_on(chargeback) is not none { rows.any(row => row.chargeback == chargeback) }
@@ -61,12 +69,21 @@ fn Decisions.of(rows: [Decided]) -> Decisions {
     by_chargeback[row.chargeback] = if agrees and row.can_be_carried() { row.verdict } else { none }
   }
 
-  Decisions { by_chargeback }
+  Decisions { by_chargeback, timeouts }
 }
 
 // Returns the decision to carry over, or none if the chargeback has to be screened.
 pub fn Decisions.verdict_on(self, chargeback: Chargeback) -> Verdict? {
   try @by_chargeback.get(chargeback)
+}
+
+pub spec fn Decisions.has_no_timeouts(self) -> Bool { @timeouts.is_empty() }
+
+// Whether the report holds this chargeback for a timeout. Ids that it prints alike can't be told
+// apart, but no decision rests on this.
+pub fn Decisions.has_timeout(self, chargeback: Chargeback) -> Bool {
+  printed = cells_of(report.line([chargeback.transaction_id, chargeback.reason_code]))
+  @timeouts.has(TimedOut { id: printed[0], code: printed[1], filing_date: chargeback.filing_date })
 }
 
 // The analyst may have corrected a supplied date since, or taken it back.
@@ -107,16 +124,20 @@ pub fn parse(bytes: [u8]) -> Decisions {
   }
 
   column_count = reader.row.size
-  var rows = List<Decided>()
+  var rows = List<Decided>(), timeouts = Set<TimedOut>()
   while reader.next() {
     row = read_row(reader.row, column_count) catch problem {
       fail InvalidRow { line: reader.line, message: problem.message }
     }
 
-    if row is some(decided) { rows.push(decided) }
+    match take row {
+      :decided(decided) => rows.push(decided)
+      :timed_out(timed_out) => _ = timeouts.add(timed_out)
+      :held_otherwise => {}
+    }
   }
 
-  Decisions.of(rows)
+  Decisions.of(rows, timeouts)
 }
 
 // The earlier run may have kept any columns. Two of their names may even have been printed alike.
@@ -127,14 +148,18 @@ fn is_header(cells: [Text]) -> Bool {
   usual == report.usual_headings
 }
 
-// Returns none for a held row. Kept cells are ignored, since this run's come from its own batch.
-fn read_row(row: [Text], column_count: Int) -> Decided? {
+// Kept cells are ignored, since this run's come from its own batch.
+fn read_row(row: [Text], column_count: Int) -> Row {
   if row.size != column_count { fail Problem.wrong_cell_count }
 
   cells = row[..report.usual_headings.size]
   [id, code, filed, decision, days, deadline, reason] = cells else panic("there are seven headings")
   filing_date = Date.parse(filed) else fail Problem.filing_date
-  if decision == "held" { return none }
+  if decision == "held" {
+    if not acquirer.is_timeout_message(reason) { return :held_otherwise }
+    return :timed_out(TimedOut { id, code, filing_date })
+  }
+
   if decision != "accepted" and decision != "rejected" { fail Problem.unknown_decision }
 
   transaction_id = TransactionId.of(id) else fail Problem.wrong_form
@@ -148,7 +173,7 @@ fn read_row(row: [Text], column_count: Int) -> Decided? {
     if not (late.start <= late.deadline < filing_date) { fail Problem.wrong_deadline }
   }
 
-  Decided { chargeback, verdict }
+  :decided(Decided { chargeback, verdict })
 }
 
 // This only picks out the figures. `is_printed_as` checks all that's around them.

@@ -151,6 +151,28 @@ test "the program's own header is valid, even if it marks its names or prints tw
   expect outcome(report.header(names) + with_cells(accepted, "1,2")) == accepted
 }
 
+// ## Timeouts
+
+const timeout = "can't get the delivery record: no response arrived in time"
+
+test "a timeout is only for exactly its id, code and filing date, whatever rows are beside it" {
+  row = held.replace("no delivery record", timeout)
+  decisions = parse(header + each(row, held + row + held, accepted + row + rejected))
+  expect decisions.has_timeout(filing())
+  other = each(filing(id: "T1"), filing(code: "13.10"), filing(date: "2026-04-14"))
+  expect not decisions.has_timeout(other)
+}
+
+test "only the reason says whether a row timed out" {
+  reason = each("no delivery record", "can't get the rule: the peer responded with 504", "")
+  row = with_cells(held.replace("no delivery record", reason), timeout)
+  expect not parse(with_cells(header, "note") + row).has_timeout(filing())
+}
+
+test "a row that timed out is valid, even with a blank id" {
+  expect outcome("{header},,2026-04-15,held,,,{timeout}\n{accepted}") == accepted
+}
+
 // ## Any ids
 
 // Characters that the report marks, replaces or quotes, or that mean something beside those.
@@ -181,6 +203,9 @@ fn check_own_row(chargeback: Chargeback) {
   is_exact = lookalike == chargeback
     and not cells.any(cell => cell.starts_with("'") or cell.contains("\u{fffd}"))
   expect outcome(header + row, lookalike) == if is_exact { row } else { "screened" }
+
+  timed_out = report.row(chargeback, :held(:lookup_failed(timeout)))
+  expect parse(header + timed_out).has_timeout(chargeback)
 }
 
 test "the program's own row is valid, and is carried over only for the id and code that it was for" (

@@ -201,7 +201,7 @@ fn run(options: Options) {
 
   claim before Screener.screen(screening, chargeback) {
     if options.resume is none {
-      screening.earlier.verdict_on(chargeback) is none
+      screening.earlier.verdict_on(chargeback) is none and screening.earlier.has_no_timeouts()
     } else {
       any earlier_report.parse(_) returned earlier { identical(earlier, screening.earlier) }
     }

@@ -74,7 +74,7 @@ fn explain(reason: HoldReason) -> Text {
 
 // Ids, codes and kept columns come from outside, so a spreadsheet mustn't run one as a formula, nor
 // a terminal obey its control characters.
-fn line(cells: [Text]) -> Text {
+pub fn line(cells: [Text]) -> Text {
   var writer = csv.Writer.for_people(',', line_ending: :lf)
   writer.write_row(cells.map(cell => printf.replace_control_chars(cell)))
   writer.take_text()

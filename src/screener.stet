@@ -134,15 +134,20 @@ pub fn Screener.screen(edit self, chargeback: Chargeback) -> Verdict {
   }
 
   // **Giving up.** After five timeouts in a row, nothing is looked up, and whatever isn't carried
-  // over is held. Until then, any other outcome starts the count again.
+  // over is held. Until then, any other outcome starts the count again, and a row that timed out in
+  // the earlier report too leaves it as it is.
   claim if not (old self).carries_over(chargeback) {
     if old @timeouts_in_a_row >= 5 {
       succeeds
         and result is :held(:not_looked_up | :filed_in_future)
         and not has_asked_acquirer()
         and @timeouts_in_a_row >= 5
+    } else if not has_timed_out() {
+      @timeouts_in_a_row == 0
+    } else if (old @earlier).has_timeout(chargeback) {
+      @timeouts_in_a_row == old @timeouts_in_a_row
     } else {
-      @timeouts_in_a_row == if has_timed_out() { old @timeouts_in_a_row + 1 } else { 0 }
+      @timeouts_in_a_row == old @timeouts_in_a_row + 1
     }
   }
 
@@ -189,7 +194,8 @@ pub fn Screener.screen(edit self, chargeback: Chargeback) -> Verdict {
   @look_up_and_judge(chargeback) catch failure {
     match failure {
       :timed_out(message) => {
-        @timeouts_in_a_row = earlier_timeouts + 1
+        // A row that always times out says nothing about the server.
+        @timeouts_in_a_row = earlier_timeouts + if @earlier.has_timeout(chargeback) { 0 } else { 1 }
         :held(:lookup_failed(message))
       }
       :no_answer(message) => :held(:lookup_failed(message))
