@@ -977,3 +977,21 @@ test "a second pass still gives up after five new timeouts" {
     expect run.exit_code == 1
   })
 }
+
+// ## A refused token
+
+const token_refusal =
+  "screen-chargebacks: the report is incomplete:" + " the acquirer needs a valid ACQUIRER_TOKEN\n"
+
+// At the lowest rates, the second record is still waiting for its turn when the first one fails.
+test "a 401 for one record stops the run after a 403 for the other" {
+  with_tool(() => {
+    Peers.has_every_id = true
+    (forbidden, refused) = each(("authorization", "delivery"), ("delivery", "authorization"))
+    Peers.overrides["/transactions/t1/{forbidden}"] = FakeResponse { status: 403 }
+    Peers.overrides["/transactions/t1/{refused}"] = FakeResponse { status: 401, delay_ms: 300 }
+    expect run_command("--rate {each(100, 20, 2, 1)}", input: batch_header + filings_of("t1 t2"))
+      == CommandResult { exit_code: 3, stdout: report_header, stderr: token_refusal }
+    expect not requested_paths().any(path => path.contains("t2"))
+  })
+}
