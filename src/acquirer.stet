@@ -49,6 +49,11 @@ pub fn at(url: Url, rate: Rate, auth: web.Auth? = none) -> Acquirer {
 // Only a 404 means that there's no such rule or record.
 spec fn is_not_found(e: error.Error) -> Bool { e.source is :peer and e.code == "404" }
 
+// Whether the server has answered any request with a 401.
+pub spec fn was_token_refused() -> Bool {
+  any web.Client.get_json(_, _) failed e { e.source is :peer and e.code == "401" }
+}
+
 // Whether the server sent `rule` and named exactly this code. If `rule` is none, it sent a 404.
 spec fn sent_rule(code: Str, rule: Rule?) -> Bool {
   if rule is some(found) {
@@ -90,6 +95,8 @@ pub fn Acquirer.rule(self, code: Str) -> Rule? {
   // **No other code's rule.** The answer is the server's, for this very code.
   claim if succeeds { sent_rule(code, result) }
 
+  claim (fails :unauthorized) == was_token_refused()
+
   rule = try @fetch<Rule>("rule", "/reason-codes/{code}")
   if rule.code != code {
     fail LookupFailure.no_answer("the rule is for another reason code")
@@ -104,6 +111,8 @@ pub fn Acquirer.records(self, id: Str) -> Records {
   // **No other transaction's records.** Each date is the server's, for this very id.
   claim if succeeds { sent_transaction_date(id, result.transaction_date) }
   claim if succeeds { sent_delivery_date(id, result.delivery_date) }
+
+  claim (fails :unauthorized) == was_token_refused()
 
   (transaction_date, delivery_date) =
     tasks.all(() => @transaction_date(id), () => @delivery_date(id))

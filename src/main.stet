@@ -259,6 +259,9 @@ fn main() -> u8 {
     any screen_and_print returned unanswered { unanswered > 0 } or cli.report called
   }
 
+  // **A refused token.** It ends the run with 3, whatever else has happened.
+  claim if acquirer.was_token_refused() { result == 3 }
+
   options = cli.read<Options>("screen-chargebacks") catch e { return cli.report(e) }
   run(options) catch failure {
     (exit_code, message): (u8, Text) = match take failure {

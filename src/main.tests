@@ -14,6 +14,7 @@ shared type Server {
   has_every_id: Bool = false,
   only_answered_id: Text? = none,
   overrides: Map<Text, FakeResponse> = Map(),
+  first_responses: List<FakeResponse?> = [],
 }
 
 fn path_of(request: PeerRequest) -> Text { "/" + request.route[1..].join("/") }
@@ -21,6 +22,8 @@ fn path_of(request: PeerRequest) -> Text { "/" + request.route[1..].join("/") }
 Server is Peers {
   fn respond(edit self, request: PeerRequest) -> FakeResponse {
     @requests.push(request)
+    if @first_responses.get(@requests.size - 1) is some(some(response)) { return response }
+
     path = path_of(request)
     if @overrides.get(path) is some(response) { return response }
     if @only_answered_id is some(id)
@@ -993,5 +996,38 @@ test "a 401 for one record stops the run after a 403 for the other" {
     expect run_command("--rate {each(100, 20, 2, 1)}", input: batch_header + filings_of("t1 t2"))
       == CommandResult { exit_code: 3, stdout: report_header, stderr: token_refusal }
     expect not requested_paths().any(path => path.contains("t2"))
+  })
+}
+
+table Answer | status: Int? {
+  healthy    | none
+  garbled    | 200
+  refused    | 401
+  forbidden  | 403
+  missing    | 404
+  busy       | 429
+  broken     | 500
+  dropped    | 0
+}
+
+type Tenths = Int where 0 <= it <= 30
+type LowRate = Int where 1 <= it <= 30
+
+// The rule is answered, and then these are the answers to the next requests, whatever they're for.
+test "the exit code is 3 just if the server answered 401, whatever it did with other requests" (
+  answers: [(Answer, Tenths); 6],
+  rate: LowRate,
+) {
+  with_tool(() => {
+    Peers.first_responses.push(none)
+    for (answer, tenths) in answers {
+      Peers.first_responses.push(answer.status.map(status => {
+        FakeResponse { status, delay_ms: tenths * 100 }
+      }))
+    }
+
+    run = run_command("--rate {rate}", input: batch_header + filings_of("t1 t2 t9"))
+    given = answers.first_items(Peers.requests.size - 1)
+    expect (run.exit_code == 3) == given.any(((answer, _)) => answer is :refused)
   })
 }
