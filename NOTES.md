@@ -31,6 +31,7 @@ None.
 14. Keeping a column never changes a decision, or what's asked of the acquirer.
 15. No chargeback is newly rejected on a delivery date that's before its transaction, or newly decided
     on one that's later than tomorrow. A decision that's carried over isn't new.
+16. A 401 from the acquirer always ends the run with exit code 3.
 
 ## Other rules
 - The acquirer's API is the one in README.md. Its dates are calendar dates, so the acquirer chooses
@@ -73,6 +74,10 @@ None.
 - A request gets up to three tries of 10 s each, so a server that hangs costs about 30 s a chargeback,
   or about a minute at `--rate 1`. A try that has begun is seen through, even if its row is already
   sure to be held.
+- If one of a transaction's records can't be fetched, the other isn't tried again. It still gets its
+  first try, which may show a 401, unless there's been one already. The row's reason is the first failure.
+- A 401 counts whatever becomes of its body. A response whose headers are malformed or never end has no
+  status, so it's a failed lookup.
 - A row counts toward giving up if the reason that it's held for is a timeout: while connecting, or
   waiting for the response or the rest of its body. A 408 or a 504 is an answer, so it starts the count
   again, as does a row that needs no request, unless it's carried over. After giving up, the cache

@@ -26,9 +26,9 @@ pub fn Rate.gap(self) -> Period {
   @period.micros().ceil_div(@requests) * 1us
 }
 
-// `:timed_out` and `:no_answer` concern one lookup, and say what went wrong. After `:unauthorized`,
-// no other lookup would work either.
-pub type LookupFailure = timed_out(Text) | no_answer(Text) | unauthorized
+// After `:unauthorized`, no other lookup would work either. The rest concern one lookup, and say
+// what went wrong. `:not_sent` means that it was canceled while it waited for its first turn.
+pub type LookupFailure = timed_out(Text) | no_answer(Text) | not_sent(Text) | unauthorized
 
 data Authorization is Json { transaction_id: Text, transaction_date: Date }
 data Delivery is Json { transaction_id: Text, delivery_date: Date }
@@ -114,9 +114,45 @@ pub fn Acquirer.records(self, id: Str) -> Records {
 
   claim (fails :unauthorized) == was_token_refused()
 
-  (transaction_date, delivery_date) =
-    tasks.all(() => @transaction_date(id), () => @delivery_date(id))
-  Records { transaction_id: id, transaction_date, delivery_date }
+  (authorization, delivery) = tasks.all(
+    () => outcome_of(() => @transaction_date(id)),
+    () => outcome_of(() => @delivery_date(id)),
+  )
+  first_failure = match (authorization, delivery) {
+    (:answered(transaction_date), :answered(delivery_date)) => {
+      return Records { transaction_id: id, transaction_date, delivery_date }
+    }
+    (:failed(:unauthorized, _), _) | (_, :failed(:unauthorized, _)) => {
+      fail LookupFailure.unauthorized
+    }
+    (:failed(failure, is_first), :failed(other, _)) => if is_first { failure } else { other }
+    (:failed(failure, _), _) | (_, :failed(failure, _)) => failure
+  }
+
+  // A record that wasn't asked for still gets one try, or the rate would decide if a 401 is seen.
+  once = Acquirer { api: web.Client { ..@api, retry: none } }
+  {
+    if authorization is :failed(:not_sent(_), _) { _ = once.transaction_date(id) }
+    if delivery is :failed(:not_sent(_), _) { _ = once.delivery_date(id) }
+  } catch failure {
+    if failure is :unauthorized { fail failure }
+  }
+
+  fail first_failure
+}
+
+type Outcome = answered(Date?) | failed(LookupFailure, is_first: Bool)
+
+// Runs one side of a `tasks.all`. A failure cancels the other side, as usual, but it's returned,
+// since `all` would keep only the first.
+fn outcome_of(look_up: fn() -> Date? fails LookupFailure) -> Outcome {
+  date = look_up() catch failure {
+    is_first = not tasks.is_canceled()
+    tasks.cancel_siblings()
+    return :failed(failure, is_first)
+  }
+
+  :answered(date)
 }
 
 // Each record names its transaction. That's checked, because a server or a proxy may take two
@@ -151,6 +187,7 @@ fn Acquirer.fetch<T: Json + Owned>(self, subject: Str, path: Url) -> T? {
 
     message = "can't get the {subject}: {e.operator_message()}"
     if is_timeout(e) { fail LookupFailure.timed_out(message) }
+    if e.code == "no_turn" { fail LookupFailure.not_sent(message) }
     fail LookupFailure.no_answer(message)
   }
 }

@@ -13,7 +13,7 @@ fn connect() -> Acquirer {
 
 fn failure_text(failure: LookupFailure) -> Text {
   match failure {
-    :timed_out(message) | :no_answer(message) => message
+    :timed_out(message) | :no_answer(message) | :not_sent(message) => message
     :unauthorized => "unauthorized"
   }
 }
@@ -169,6 +169,17 @@ test "a lookup gets past a fault that doesn't last" {
 
 test "a refused token is told apart from other failures" {
   expect serve(_ => reply(401), () => look_up_rule("13.1")).result == "unauthorized"
+}
+
+test "a 401 counts even if its body never comes, or is damaged" {
+  rest = each(
+    "content-length: 99\r\n\r\n\{",
+    "content-length: 999999999\r\n\r\n",
+    "transfer-encoding: chunked\r\n\r\nzz\r\n",
+  )
+  exchange =
+    serve(_ => [test_peers.send(1, "HTTP/1.1 401 No\r\n{rest}")], () => look_up_rule("13.1"))
+  expect exchange.result == "unauthorized" and exchange.requests.size == 1
 }
 
 test "tasks that ask at once stay under the rate, with their retries" {

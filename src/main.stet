@@ -143,6 +143,7 @@ fn screen_and_print(edit screening: Screener, chargebacks: [Chargeback], kept: [
 
   // A report that's cut short can't pass for a whole one with failed lookups.
   claim succeeds or fails :stopped(_)
+  claim if acquirer.was_token_refused() { fails }
 
   print(report.header(kept.map(column => column.name)))
   var unanswered = 0

@@ -1031,3 +1031,29 @@ test "the exit code is 3 just if the server answered 401, whatever it did with o
     expect (run.exit_code == 3) == given.any(((answer, _)) => answer is :refused)
   })
 }
+
+test "once a record has failed, the other only gets a first try, and doesn't change the reason" {
+  with_tool(() => {
+    (forbidden, other) = each(("authorization", "delivery"), ("delivery", "authorization"))
+    Peers.overrides["/transactions/t1/{forbidden}"] = FakeResponse { status: 403 }
+    Peers.overrides["/transactions/t1/{other}"] = each(
+      FakeResponse { delay_ms: 3_600_000 },
+      FakeResponse { status: 502, headers: [("retry-after", "3600")] },
+    )
+
+    run = run_command("--rate {each(100, 2, 1)}", input: batch_header + filings_of("t1"))
+    paths = requested_paths()
+    at = paths.find("/transactions/t1/{forbidden}") else panic("each record is asked for")
+    expect paths[at + 1..].size == if paths[..at].has("/transactions/t1/{other}") { 0 } else { 1 }
+    expect run.exit_code == 1 and Clock.now() - Peers.requests[at].at < 15s
+    expect run.stdout.ends_with(",can't get the {forbidden} record: the peer refused it: 403\n")
+  })
+}
+
+test "a record that's still waiting for its turn isn't asked for after a 401" {
+  with_tool(() => {
+    Peers.first_responses = [none, FakeResponse { status: 401 }]
+    expect run_command("--rate 1", input: batch_header + filings_of("t1")).exit_code == 3
+    expect Peers.requests.size == 2
+  })
+}

@@ -78,7 +78,8 @@ pub PacedHttp is Http {
     claim after Recent.try_start(_) returned :started { Recent.end called }
 
     while Recent.try_start(Clock.monotonic()) is :wait(delay) {
-      if tasks.sleep(delay) is not :woke { return :ok(:canceled(none)) }
+      _ = tasks.sleep(delay)
+      if tasks.cancel_reason() is some(reason) { return :ok(:not_sent(:no_turn(reason))) }
     }
 
     // Canceling can't call a request back. So even if its answer is no longer needed, it runs until

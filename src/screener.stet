@@ -170,6 +170,7 @@ pub fn Screener.screen(edit self, chargeback: Chargeback) -> Verdict {
 
   // Only a refused token stops the screening.
   claim fails == (Acquirer.rule failed :unauthorized or Acquirer.records failed :unauthorized)
+  claim fails == acquirer.was_token_refused()
 
   // **What's kept.** Only the acquirer's own answers get into the cache, and so no failure does.
   claim every code: Text {
@@ -198,7 +199,7 @@ pub fn Screener.screen(edit self, chargeback: Chargeback) -> Verdict {
         @timeouts_in_a_row = earlier_timeouts + if @earlier.has_timeout(chargeback) { 0 } else { 1 }
         :held(:lookup_failed(message))
       }
-      :no_answer(message) => :held(:lookup_failed(message))
+      :no_answer(message) | :not_sent(message) => :held(:lookup_failed(message))
       :unauthorized => fail Unauthorized {}
     }
   }
