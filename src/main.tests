@@ -1057,3 +1057,35 @@ test "a record that's still waiting for its turn isn't asked for after a 401" {
     expect Peers.requests.size == 2
   })
 }
+
+// ## Blank rows
+
+test "a row of spaces is skipped, in the batch and in the deliveries" {
+  with_tool(() => {
+    lose_delivery_of_t3()
+    write_file("d.csv", "{deliveries_header}\" \", \nt3,2026-03-15\n")
+    expect screen("t1,13.1,2026-04-14\n, ,\nt3,13.1,2026-04-14\n", "--deliveries d.csv")
+      == CommandResult {
+        stdout: report_header
+          + "t1,13.1,2026-04-14,accepted,,,\n"
+          + "t3,13.1,2026-04-14,accepted,,,supplied delivery 2026-03-15\n",
+      }
+  })
+}
+
+test "a fault after blank rows is reported on its own line" {
+  with_tool(() => {
+    sheet = "{noted_header}\nt1,13.1,2026-04-14,x\n, ,,\n\" \",\t,\"\", \n, , ,called twice\n"
+    expect run_command("--rate 20", input: sheet)
+      == refusal("the batch is invalid: transaction_id: can't be blank, on line 5")
+
+    write_file(
+      "d.csv",
+      "transaction_id,delivery_date\r\n, \r\nt3,2026-03-15\r\n \t, \r\nt3,2026-03-16\r\n",
+    )
+    expect screen("t3,13.1,2026-04-14\n", "--deliveries d.csv") == refusal(
+      "the --deliveries file is invalid: delivery_date: differs from an earlier one"
+        + " for the same transaction, on line 5"
+    )
+  })
+}
