@@ -169,6 +169,31 @@ test "other columns, their order, quotes and spaces never change what's read" (
   expect summary(sheet) == "t1|13.1|2026-03-01 a, \"b\"|10.4|2026-03-02"
 }
 
+// ## Blank rows
+
+data BlankCell { content: Padding, style: CellStyle }
+
+test "a row of blank cells is skipped, however they're written, if it has the header's number" (
+  cells: [BlankCell; 5],
+  is_crlf: Bool,
+) {
+  count = each(3, 4, 5)
+  blank = cells[..count].map(cell => cell.style.write(cell.content.text)).join(",")
+  row = "t1,13.1,2026-03-01,\n"
+  sheet = "{noted_header}{row}{blank}\n{row}{blank}"
+  expect summary(sheet.replace("\n", if is_crlf { "\r\n" } else { "\n" }))
+    == if count == 4 {
+      "t1|13.1|2026-03-01 t1|13.1|2026-03-01"
+    } else {
+      "a row has a different number of cells than the header, on line 3"
+    }
+}
+
+test "a row isn't blank if any cell holds more than spaces and tabs" {
+  note = each("x", "\u{a0}", `","`, `""""`, "\"\n\"", "\" \n, ,,\n \"")
+  expect summary("{noted_header}, ,,{note}\n") == "transaction_id: can't be blank, on line 2"
+}
+
 // ## Any notes
 
 // A pair of stray quotes has some rows between the two that have the quotes.

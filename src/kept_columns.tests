@@ -19,6 +19,10 @@ test "columns are read as text, in the order that they're named" {
   expect summary("{needed},case", ["case"]) == "case="
 }
 
+test "a note keeps a line that looks like a blank row" {
+  expect summary("{needed},note\n{filed},\"a\n, ,,\nb\"\n", ["note"]) == "note=a\n, ,,\nb"
+}
+
 test "a name can't be blank, even if a heading is" {
   name = each("", " ", "\t")
   expect summary("{needed},{name}\n", [name]) == "--keep \"{name}\": a name can't be blank"
@@ -58,7 +62,7 @@ const awkward = ["a", "0", " ", "\t", ",", "\"", "\n", "\r", "\u{a0}", "\u{feff}
 
 type Awkward = Int where 0 <= it < awkward.size
 type Spelling = List<Awkward> where it.size <= 4
-type Line = blank | empty_cells(are_quoted: Bool) | chargeback(Spelling)
+type Line = blank | empty_cells(are_quoted: Bool) | spaces | chargeback(Spelling)
 type Lines = List<Line> where it.size <= 8
 
 // Each row has the same text in its id as in its kept cells, so those have to be read alike.
@@ -72,6 +76,7 @@ test "the nth cell is from the nth chargeback's row, and is trimmed as its id is
     rows.push(match line {
       :blank => ""
       :empty_cells(are_quoted) => if are_quoted { `"","", "" ,,` } else { ",,,," }
+      :spaces => " ,\t,\" \",, "
       :chargeback(spelling) => {
         around = spelling.map(at => awkward[at]).join("").replace("\"", "\"\"")
         cell = " \"{around}{number}{around}\" "
