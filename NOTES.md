@@ -46,11 +46,13 @@ None.
 - One invalid row refuses the whole batch before any request, and the message gives its line. Columns
   may be in any order, other columns are ignored, and so are spaces around a cell. Only the three
   that are needed must have names of their own.
+- An empty line is skipped. A line of spaces alone is a row with one cell, so it's refused. A blank row
+  above the header is taken for the header.
 - The rule on stray quotes in README.md covers the header too. If it applies to a later row that's
   invalid anyway, the message is about the stray quote, unless that quote is never closed.
-- The deliveries are read as the batch is: a date may have a time of midnight, a row of empty cells is
-  skipped, and the two columns that are needed must have names of their own. `at sale` is in lower case,
-  and differs from every date, even the transaction's.
+- The deliveries are read as the batch is: a date may have a time of midnight, and the two columns that
+  are needed must have names of their own. `at sale` is in lower case, and differs from every date, even
+  the transaction's.
 - Two stray quotes make the deliveries invalid by the batch's rule, since they can join one row's id to
   another row's date. The rule misses a line with a comma in its note, and such a file isn't refused.
 - A supplied date changes nothing for a chargeback whose code has no rule, or that has no authorization

@@ -4,10 +4,13 @@ import ./spreadsheet
 import ./verdicts { Chargeback }
 
 pub fn parse(text: Str) -> List<Chargeback> {
-  // **None left out.** The result is all that the CSV reader finds in the whole text, in order.
+  // **None left out.** The result is all that the CSV reader finds in the whole text, in order,
+  // once its blank rows are cleared.
   claim if succeeds {
     any csv.decode_with<Chargeback>(given, _, _, _) returned rows {
-      given == text and rows == result
+      rows == result and any spreadsheet.clear_blank_rows(whole) returned cleared {
+        whole == text and given == (cleared else text)
+      }
     }
   }
 

@@ -1,5 +1,5 @@
-// Reads a CSV file that an analyst made. Its columns may be in any order, and other columns and the
-// spaces around a cell are ignored.
+// Reads a CSV file that an analyst made. Its columns may be in any order, and other columns, blank
+// rows and the spaces around a cell are ignored.
 import csv
 import system
 import time { Date }
@@ -39,7 +39,8 @@ const records = csv.RecordOptions { trim_cells: true }
 pub fn parse<T: csv.Csv + Owned>(text: Str, shape: Shape) -> List<T> {
   check_header(text, csv.column_names<T>())
   stray_quote = find_stray_quote(text, shape)
-  rows = csv.decode_with<T>(text, options, records: records) catch e {
+  cleared = clear_blank_rows(text)
+  rows = csv.decode_with<T>(cleared else text, options, records: records) catch e {
     // A stray quote may be what made this row invalid.
     line = match e {
       csv.ParseError(problem) => problem.line
@@ -54,13 +55,52 @@ pub fn parse<T: csv.Csv + Owned>(text: Str, shape: Shape) -> List<T> {
   rows
 }
 
+const filler = ascii_set(" \t,\"\r")
+
+// Only such a line can be a blank row. But it may also be part of a note, or a cell of commas.
+fn is_filler(line: Str) -> Bool { line.bytes.all(byte => filler.has(byte)) }
+
+// The CSV reader skips a row of empty cells, but not one with padding. So this empties the lines of
+// blank rows, which leaves the others their numbers. Most files need no such copy, and get none.
+fn clear_blank_rows(text: Str) -> Text? {
+  // **None left out.** Each line is kept as it is, unless it has nothing to read.
+  claim if result is some(cleared) {
+    any kept_lines(lines) returned kept {
+      lines == text.split('\n').list() and cleared == kept.join("\n")
+    }
+  }
+
+  if not text.split('\n').any(line => is_filler(line) and line.find_in(padding) is not none) {
+    return none
+  }
+
+  kept_lines(text.split('\n').list()).join("\n")
+}
+
+fn kept_lines(lines: [Str]) -> List<Str> {
+  claim result.size == lines.size
+  claim every i, line in lines {
+    result[i] == line
+      or (result[i].is_empty()
+        and every byte in line.bytes { byte is ' ' | '\t' | ',' | '"' | '\r' })
+  }
+
+  var reader = csv.named_line_reader_with(options)
+  lines.map(line => {
+    is_blank = reader.add_line("{line}\n") is :row
+      and is_filler(line)
+      and reader.row.all(cell => without_padding(cell).is_empty())
+    if is_blank { line[..0] } else { line }
+  })
+}
+
 // Passes `visit` a reader at each of the rows that `parse` returned for this text, in order.
 pub fn each_row<T: csv.Csv + Owned>(text: Str, visit: fn(csv.LineReader)) {
   var reader = csv.named_line_reader_with(options)
   for line in text.split('\n') {
     if reader.add_line("{line}\n") is not :row { continue }
 
-    // `parse` skipped this row, since all of its cells are empty.
+    // `parse` skipped this row, since all of its cells are blank.
     _ = reader.decode<T>(records) catch _ { continue }
     visit(reader)
   }
