@@ -14,7 +14,7 @@ None.
    code. Nothing is accepted or rejected on facts that are missing or couldn't be fetched.
 4. A chargeback is never judged on another transaction's records, or by another code's rule.
 5. Every chargeback in the batch is listed once, in the batch's order, however large the batch.
-   README.md gives the limit on finding those that stray quotes hide.
+   README.md gives the limits on finding those that stray quotes hide, or that were cut off.
 6. The acquirer's server never gets requests faster than its stated rate.
 7. What's kept for reuse stays within the memory limit.
 8. A chargeback that's dated later than tomorrow is never accepted or rejected.
@@ -54,7 +54,7 @@ None.
   are needed must have names of their own. `at sale` is in lower case, and differs from every date, even
   the transaction's.
 - Two stray quotes make the deliveries invalid by the batch's rule, since they can join one row's id to
-  another row's date. The rule misses a line with a comma in its note, and such a file isn't refused.
+  another row's date. A file that gets past that rule's limit isn't refused.
 - A supplied date changes nothing for a chargeback whose code has no rule, or that has no authorization
   record. It's held for that reason.
 - Spaces in an earlier report's cells count, and its dates have to be written as 2026-03-15. Other
