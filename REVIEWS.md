@@ -1,4 +1,6 @@
 # Reviews
+Nothing below is still open. The bugs are fixed, and the owner has settled the questions as README.md and
+NOTES.md now say.
 
 ## 2027-01-07, of commit 8a63b0a
 One small bug, which refuses a good file. No wrong decision, lost row or misplaced kept cell was seen,
