@@ -48,6 +48,14 @@ pub fn reply(status: Int, body: Str = "") -> List<Step> {
   test_peers.response_steps(1, status, body)
 }
 
+// The same, but the connection stays open for another request.
+pub fn open_reply(status: Int, body: Str = "") -> List<Step> {
+  [test_peers.send(1, "HTTP/1.1 {status} Reply\r\ncontent-length: {body.size}\r\n\r\n{body}")]
+}
+
+// Closes the connection without answering.
+pub fn no_reply() -> List<Step> { [Step { action: :close }] }
+
 pub fn healthy_reply(path: Str) -> List<Step> {
   if body_at(path) is some(body) { reply(200, body) } else { reply(404) }
 }

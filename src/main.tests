@@ -211,9 +211,16 @@ test "a request counts toward the rate until a period after it's answered" {
 
 test "the rate has to be given, and to allow a request" {
   with_tool(() => {
-    arguments = each("", "--rate 0", "--rate 5 --per 0s")
-    run = run_command(arguments, input: "{batch_header}t1,10.4,2026-03-02")
-    expect run.exit_code == 2 and Peers.requests.is_empty()
+    (arguments, option) = each(
+      ("", "--rate"),
+      ("--per 1m", "--rate"),
+      ("--rate 0", "--rate"),
+      ("--rate 2.5", "--rate"),
+      ("--rate 10 --per 0s", "--per"),
+    )
+    run = run_command(arguments, input: "{batch_header}t1,13.1,2026-04-14\n")
+    expect run.exit_code == 2 and run.stdout == "" and run.stderr.contains(option)
+    expect Peers.requests.is_empty()
   })
 }
 

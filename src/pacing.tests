@@ -2,7 +2,7 @@ import client
 import fake_net
 import test_peers { Step }
 import ./acquirer
-import ./fake_acquirer { busy_reply, delayed, healthy_reply, reply, serve }
+import ./fake_acquirer { busy_reply, delayed, healthy_reply, no_reply, open_reply, reply, serve }
 
 with fake_net, Http = client.new_pool(quiet: true)
 
@@ -86,6 +86,20 @@ test "a Retry-After is obeyed after the lookup beside it has failed" {
     () => run(Rate { requests: 20, period: 1s }, 2),
   )
   expect exchange.requests[2].at_ms >= exchange.requests[0].at_ms + 300 + 8000
+}
+
+test "a request that's dropped on a kept connection stays in the rate, after a failed lookup" {
+  (status, body) = each((403, ""), (400, ""), (200, "<html>"))
+  var attempts = 0
+  exchange = serve(
+    _ => {
+      attempts += 1
+      if attempts == 1 { open_reply(status, body) } else { no_reply() }
+    },
+    () => run(Rate { requests: 1, period: 1s }, 1),
+  )
+  expect exchange.requests[1].path != exchange.requests[0].path
+  expect keeps_to(1, exchange.requests.map(request => request.at_ms))
 }
 
 type Requests = Int where 1 <= it <= 6
