@@ -75,6 +75,9 @@ pub PacedHttp is Http {
       last Recent.try_start returned :started and not Http.send called and not Recent.end called
     }
 
+    // The pool is never left to send it again, which nothing would count.
+    claim before Http.send(_, route, _) { route.is_retried }
+
     claim after Recent.try_start(_) returned :started { Recent.end called }
 
     while Recent.try_start(Clock.monotonic()) is :wait(delay) {

@@ -6,17 +6,19 @@ import ./fake_acquirer { busy_reply, delayed, healthy_reply, no_reply, open_repl
 
 with fake_net, Http = client.new_pool(quiet: true)
 
-// Looks up a transaction's records `count` times, as one run of the program would.
-fn run(rate: Rate, count: Int) {
+// Looks up each transaction's records, as one run of the program would.
+fn run_on(rate: Rate, ids: [Text]) {
   server = acquirer.at(fake_acquirer.url, rate) catch e { panic("the test's URL is valid: {e}") }
   with Recent = RecentRequests.new(rate), Http = PacedHttp {} {
-    for _ in 0..count {
-      _ = server.records("t1") catch _ { continue }
+    for id in ids {
+      _ = server.records(id) catch _ { continue }
     }
 
     settle()
   }
 }
+
+fn run(rate: Rate, count: Int) { run_on(rate, List.filled_by(count, _ => "t1")) }
 
 // Returns when the server got each request. It closes every connection after one answer, so each
 // request is held up by the next of `connect_ms`.
@@ -119,38 +121,64 @@ test "however long each request is held up, runs and their retries stay under th
   expect times.size >= 2 * runs.sum() and keeps_to(requests, times)
 }
 
-type Outcome = answered | missing | forbidden | garbled | server_error | busy
+type Outcome =
+  | answered
+  | missing
+  | forbidden
+  | garbled
+  | server_error
+  | busy
+  | dropped
+  | reset
+  | cut_short
+  | silent
 
 // What becomes of a request once it's sent: how long it takes to reach the server, how long the
-// answer takes to come back, and what that is.
-data Fate { outward: Tenths, back: Tenths, outcome: Outcome }
+// answer takes to come back, what that is, and whether the connection is closed after a whole one.
+data Fate { outward: Tenths, back: Tenths, outcome: Outcome, closes: Bool }
 
 const busy_seconds = 4
 
+fn Fate.reply(self, status: Int, body: Str = "") -> List<Step> {
+  if @closes { reply(status, body) } else { open_reply(status, body) }
+}
+
 fn Fate.steps(self, path: Str) -> List<Step> {
   steps = match @outcome {
-    :answered => healthy_reply(path)
-    :missing => reply(404)
-    :forbidden => reply(403)
-    :garbled => reply(200, "<html>")
-    :server_error => reply(500)
+    :answered => @reply(200, fake_acquirer.body_for_any_id(path) else panic("it has every record"))
+    :missing => @reply(404)
+    :forbidden => @reply(403)
+    :garbled => @reply(200, "<html>")
+    :server_error => @reply(500)
     :busy => busy_reply(429, busy_seconds)
+    :dropped => no_reply()
+    :reset => [Step { action: :reset }]
+    :cut_short => [test_peers.send(1, "HTTP/1.1 200 OK\r\ncontent-le"), Step { action: :close }]
+    :silent => return []
   }
 
   delayed((@outward + @back) * 100, steps)
+}
+
+// Whether every record was asked for, and none more often than it may be.
+fn has_one_to_three_tries(ids: [Text], received: [fake_acquirer.Request]) -> Bool {
+  ids.all(id => ["authorization", "delivery"].all(record => {
+    1 <= received.count(request => request.path == "/transactions/{id}/{record}") <= 3
+  }))
 }
 
 test "however each request ends, the server gets no more than its rate, and the waits it asks for" (
   requests: Requests,
   fates: [Fate; 12],
 ) {
+  ids = List.filled_by(6, i => "t{i}")
   var attempts = 0
   exchange = serve(
     path => {
       attempts += 1
       fates[(attempts - 1) % fates.size].steps(path)
     },
-    () => run(Rate { requests, period: 1s }, 6),
+    () => run_on(Rate { requests, period: 1s }, ids),
   )
 
   var arrival_times = List<Int>()
@@ -167,5 +195,24 @@ test "however each request ends, the server gets no more than its rate, and the 
     }
   }
 
-  expect arrival_times.size >= 6 and keeps_to(requests, arrival_times.sorted())
+  expect keeps_to(requests, arrival_times.sorted())
+  expect has_one_to_three_tries(ids, exchange.requests)
+}
+
+// Delays hide most bursts, so here every reply is quick, and every pair of outcomes is tried.
+test "whatever becomes of each of a transaction's records, the server gets no more than its rate" {
+  (first, other) = (each(Outcome.all), each(Outcome.all))
+  requests = each(1, 2)
+  ids = List.filled_by(4, i => "t{i}")
+  var first_paths = Map<Text, Text>()
+  exchange = serve(
+    path => {
+      is_first = first_paths.get_or_insert(path.cut_last('/').0, path) == path
+      outcome = if is_first { first } else { other }
+      Fate { outward: 0, back: 0, outcome, closes: false }.steps(path)
+    },
+    () => run_on(Rate { requests, period: 1s }, ids),
+  )
+  expect keeps_to(requests, exchange.requests.map(request => request.at_ms))
+  expect has_one_to_three_tries(ids, exchange.requests)
 }
