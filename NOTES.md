@@ -15,7 +15,9 @@ None.
 4. A chargeback is never judged on another transaction's records, or by another code's rule.
 5. Every chargeback in the batch is listed once, in the batch's order, however large the batch.
    README.md gives the limits on finding those that stray quotes hide, or that were cut off.
-6. The acquirer's server never gets requests faster than its stated rate.
+6. The acquirer's server never gets requests faster than its stated rate, however it fails. Every
+   request that reaches it counts: a first try or a later one, on a new connection or a kept one, and
+   answered or not. README.md gives the limit, for one that outlives its timeout or its run.
 7. What's kept for reuse stays within the memory limit.
 8. A chargeback that's dated later than tomorrow is never accepted or rejected.
 9. Giving up on the server never accepts or rejects anything. After that, decisions are only carried
@@ -77,7 +79,9 @@ None.
   or about a minute at `--rate 1`. A try that has begun is seen through, even if its row is already
   sure to be held.
 - If one of a transaction's records can't be fetched, the other isn't tried again. It still gets its
-  first try, which may show a 401, unless there's been one already. The row's reason is the first failure.
+  first try, which may show a 401, unless there's been one already. If that try had to wait until after
+  the failure, and its connection is dropped without an answer, it may be sent once more, in its turn.
+  The row's reason is the first failure.
 - A 401 counts whatever becomes of its body. A response whose headers are malformed or never end has no
   status, so it's a failed lookup.
 - A row counts toward giving up if the reason that it's held for is a timeout: while connecting, or

@@ -1,24 +1,30 @@
 import client
 import fake_net
 import test_peers { Step }
-import ./acquirer
+import ./acquirer { LookupFailure }
 import ./fake_acquirer { busy_reply, delayed, healthy_reply, no_reply, open_reply, reply, serve }
 
 with fake_net, Http = client.new_pool(quiet: true)
 
-// Looks up each transaction's records, as one run of the program would.
-fn run_on(rate: Rate, ids: [Text]) {
+// Looks up each transaction's records, as one run of the program would, and returns the failures.
+fn run_on(rate: Rate, ids: [Text]) -> List<LookupFailure> {
+  var failures = List<LookupFailure>()
   server = acquirer.at(fake_acquirer.url, rate) catch e { panic("the test's URL is valid: {e}") }
   with Recent = RecentRequests.new(rate), Http = PacedHttp {} {
     for id in ids {
-      _ = server.records(id) catch _ { continue }
+      _ = server.records(id) catch failure {
+        failures.push(failure)
+        continue
+      }
     }
 
     settle()
   }
+
+  failures
 }
 
-fn run(rate: Rate, count: Int) { run_on(rate, List.filled_by(count, _ => "t1")) }
+fn run(rate: Rate, count: Int) { _ = run_on(rate, List.filled_by(count, _ => "t1")) }
 
 // Returns when the server got each request. It closes every connection after one answer, so each
 // request is held up by the next of `connect_ms`.
@@ -102,6 +108,35 @@ test "a request that's dropped on a kept connection stays in the rate, after a f
   )
   expect exchange.requests[1].path != exchange.requests[0].path
   expect keeps_to(1, exchange.requests.map(request => request.at_ms))
+}
+
+// The second record is still waiting for its turn when the first is forbidden.
+fn serve_second_record<R: Owned>(
+  replies: [List<Step>],
+  program: concurrent fn() -> R,
+) -> fake_acquirer.Exchange<R> {
+  var attempts = 0
+  serve(_ => {
+    attempts += 1
+    if attempts == 1 { open_reply(403) } else { replies.get(attempts - 2) else reply(404) }
+  }, program)
+}
+
+test "a 401 is still seen after a failed lookup, even if it's damaged or its first try is dropped" {
+  refusal =
+    each(open_reply(401), [test_peers.send(1, "HTTP/1.1 401 No\r\ncontent-length: 99\r\n\r\n\{")])
+  replies: List<List<Step>> = if each(true, false) { [no_reply(), refusal] } else { [refusal] }
+  exchange = serve_second_record(replies, () => run_on(Rate { requests: 1, period: 1s }, ["t1"]))
+  expect exchange.result == [LookupFailure.unauthorized]
+  expect exchange.requests.size == 1 + replies.size
+}
+
+test "a Retry-After is still obeyed after a failed lookup, even if its body or its first try is dropped" {
+  head = "HTTP/1.1 {each(429, 503)} Busy\r\nretry-after: 8\r\ncontent-length: {each(0, 99)}\r\n\r\n"
+  busy: List<Step> = [test_peers.send(1, head), Step { action: :close }]
+  replies: List<List<Step>> = if each(true, false) { [no_reply(), busy] } else { [busy] }
+  exchange = serve_second_record(replies, () => run(Rate { requests: 1, period: 1s }, 2))
+  expect exchange.requests[replies.size + 1].at_ms >= exchange.requests[replies.size].at_ms + 8000
 }
 
 type Requests = Int where 1 <= it <= 6
