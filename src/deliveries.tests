@@ -1,8 +1,9 @@
+import ./samples { day }
+
 const header = "transaction_id,delivery_date\n"
 
 fn summary(text: Str) -> Text {
-  today = Date.of(2026, 7, 1) else panic("that's a date")
-  deliveries = parse(text, today) catch e { return "{e}" }
+  deliveries = parse(text, day("2026-07-01")) catch e { return "{e}" }
   deliveries
     .map((id, delivery) => match delivery {
       :on(date) => "{id}|{date}"

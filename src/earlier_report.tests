@@ -1,12 +1,9 @@
+import ./samples { Awkward, IdSpelling, day, filing, spell }
+
 const header = "transaction_id,reason_code,filing_date,decision,days,deadline,reason\n"
 const accepted = "t1,13.1,2026-04-15,accepted,,,\n"
 const rejected = "t1,13.1,2026-04-15,rejected,31,2026-04-14,late from the delivery on 2026-03-15\n"
 const held = "t1,13.1,2026-04-15,held,,,no delivery record\n"
-
-fn filing(id: Str = "t1", code: Str = "13.1", date: Str = "2026-04-15") -> Chargeback {
-  filing_date = Date.read(date) else panic("a test's date is valid")
-  Chargeback { transaction_id: id, reason_code: code, filing_date }
-}
 
 // Returns the row that's carried over, or "screened", or why the report is invalid.
 fn outcome(bytes: [u8], chargeback: Chargeback = filing()) -> Text {
@@ -23,7 +20,7 @@ test "a decision is carried over unchanged, beside held rows and its own repeats
 }
 
 test "a row only matches exactly its id, code and filing date" {
-  other = each(filing(id: "T1"), filing(code: "13.10"), filing(date: "2026-04-14"))
+  other = each(filing(id: "T1"), filing(code: "13.10"), filing(filed: day("2026-04-14")))
   expect outcome(header + accepted, other) == "screened"
 }
 
@@ -136,7 +133,7 @@ test "a report may have kept columns, and their cells make no difference" {
 }
 
 test "a decision that used a supplied record isn't carried over beside kept cells either" {
-  row = report.row(filing(), :accepted(Date.of(2026, 3, 20)), [each("", "007", "=1+1")])
+  row = report.row(filing(), :accepted(day("2026-03-20")), [each("", "007", "=1+1")])
   expect outcome(report.header(["case"]) + row) == "screened"
 }
 
@@ -159,7 +156,7 @@ test "a timeout is only for exactly its id, code and filing date, whatever rows 
   row = held.replace("no delivery record", timeout)
   decisions = parse(header + each(row, held + row + held, accepted + row + rejected))
   expect decisions.has_timeout(filing())
-  other = each(filing(id: "T1"), filing(code: "13.10"), filing(date: "2026-04-14"))
+  other = each(filing(id: "T1"), filing(code: "13.10"), filing(filed: day("2026-04-14")))
   expect not decisions.has_timeout(other)
 }
 
@@ -175,27 +172,6 @@ test "a row that timed out is valid, even with a blank id" {
 
 // ## Any ids
 
-// Characters that the report marks, replaces or quotes, or that mean something beside those.
-const awkward = [
-  "a",
-  "7",
-  "'",
-  "=",
-  "-",
-  "＝",
-  ";",
-  ",",
-  "\"",
-  " ",
-  "\t",
-  "\n",
-  "\u{fffd}",
-  "\u{feff}",
-]
-
-type Awkward = Int where 0 <= it < awkward.size
-type Spelling = List<Awkward> where 1 <= it.size <= 6
-
 fn check_own_row(chargeback: Chargeback) {
   row = report.row(chargeback, :accepted(none))
   cells = cells_of(row)
@@ -209,17 +185,17 @@ fn check_own_row(chargeback: Chargeback) {
 }
 
 test "the program's own row is valid, and is carried over only for the id and code that it was for" (
-  spelling: Spelling,
+  spelling: IdSpelling,
 ) {
-  cell = spelling.map(at => awkward[at]).join("")
+  cell = spell(spelling)
   check_own_row(filing(id: cell))
   check_own_row(filing(code: cell))
 }
 
 test "the same holds of every id of three awkward characters" {
-  for first in awkward {
-    for second in awkward {
-      for third in awkward { check_own_row(filing(id: "{first}{second}{third}")) }
+  for first in Awkward.all {
+    for second in Awkward.all {
+      for third in Awkward.all { check_own_row(filing(id: spell([first, second, third]))) }
     }
   }
 }

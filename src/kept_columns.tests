@@ -1,4 +1,5 @@
 import ./batch
+import ./samples { Spelling, spell }
 
 const needed = "transaction_id,reason_code,filing_date"
 const filed = "t1,13.1,2026-03-01"
@@ -57,11 +58,6 @@ test "a name can't match two headings, however they're padded or quoted" {
 
 // ## Any batch
 
-// Characters that are trimmed or need quotes, and some that aren't.
-const awkward = ["a", "0", " ", "\t", ",", "\"", "\n", "\r", "\u{a0}", "\u{feff}"]
-
-type Awkward = Int where 0 <= it < awkward.size
-type Spelling = List<Awkward> where it.size <= 4
 type Line = blank | empty_cells(are_quoted: Bool) | spaces | chargeback(Spelling)
 type Lines = List<Line> where it.size <= 8
 
@@ -78,7 +74,7 @@ test "the nth cell is from the nth chargeback's row, and is trimmed as its id is
       :empty_cells(are_quoted) => if are_quoted { `"","", "" ,,` } else { ",,,," }
       :spaces => " ,\t,\" \",, "
       :chargeback(spelling) => {
-        around = spelling.map(at => awkward[at]).join("").replace("\"", "\"\"")
+        around = spell(spelling).replace("\"", "\"\"")
         cell = " \"{around}{number}{around}\" "
         "{cell},{cell},13.1,2026-03-01,{cell}"
       }

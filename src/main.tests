@@ -6,6 +6,7 @@ import server/scenarios {
 }
 import time
 import ./fake_acquirer
+import ./samples { day, days_after }
 
 with scenarios
 
@@ -352,7 +353,7 @@ test "a row is held as filed in the future, with no request, just if it's dated 
     Peers.has_every_id = true
     set_clock("2026-12-31T{(minute / 60).zero_pad(2)}:{(minute % 60).zero_pad(2)}:00Z")
     rows = List.filled_by(filings.size, i => {
-      date = time.Date.of(2026, 12, 31)?.plus_days(filings[i].days_ahead) else panic("it's a date")
+      date = days_after(day("2026-12-31"), filings[i].days_ahead)
       "t{i},{if filings[i].has_rule { "13.1" } else { "99" }},{date}"
     })
 

@@ -4,19 +4,11 @@ import test_peers { Step }
 import time { Date }
 import ./fake_acquirer { Exchange, healthy_reply, reply, serve }
 import ./report
+import ./samples { day, days_after, filing }
 
 with fake_net, Http = client.new_pool(quiet: true)
 
-const current_day = 364
-
-// Every chargeback here is filed some number of days into 2026.
-fn day_of_2026(offset: Int) -> Date {
-  Date.of(2026, 1, 1)?.plus_days(offset) else panic("a test's date is valid")
-}
-
-fn filing(id: Str, code: Str, day: Int) -> Chargeback {
-  Chargeback { transaction_id: id, reason_code: code, filing_date: day_of_2026(day) }
-}
+const today = day("2026-12-31")
 
 fn summary(verdict: Verdict) -> Text {
   match verdict {
@@ -39,7 +31,6 @@ fn verdicts_on(
   {
     earlier = earlier_report.parse(report.header() + earlier_rows)
     server = acquirer.at(fake_acquirer.url, acquirer.Rate { requests: 100, period: 1s })
-    today = day_of_2026(current_day)
     var screener = Screener.new(server, batch, cache_bytes, today, supplied, earlier)
     batch.map(chargeback => screener.screen(chargeback))
   } catch _ {
@@ -56,8 +47,8 @@ fn count_requests(exchange: Exchange<List<Text>>, path: Str) -> Int {
 }
 
 test "transactions that are disputed once don't push a repeated one out of the cache" {
-  var batch = [filing("t1", "13.1", 20)] + List.filled_by(20, i => filing("once{i}", "13.1", 20))
-  batch.push(filing("t1", "13.1", 90))
+  var batch = [filing("t1", "13.1", day("2026-01-21"))] + List.filled_by(20, i => filing("once{i}"))
+  batch.push(filing("t1", "13.1", day("2026-04-01")))
   exchange = serve(healthy_reply, () => screen_all(batch, 2000))
   expect exchange.result.last() == "rejected 81 2026-02-09"
   expect count_requests(exchange, "/transactions/t1/delivery") == 1
@@ -74,20 +65,23 @@ test "a failed lookup isn't kept" {
       failures += 1
       reply(503)
     },
-    () => screen_all(List.filled(2, filing("t1", "13.1", 20)), 1 << 20),
+    () => screen_all(List.filled(2, filing("t1", "13.1", day("2026-01-21"))), 1 << 20),
   )
   expect exchange.result == ["held", "accepted"]
 }
 
 test "a server that ignores case can't get one id judged on another's records, cached or not" {
-  batch = ["t1", "T1", "t1", "T1"].map(id => filing(id, "13.1", 90))
+  batch = ["t1", "T1", "t1", "T1"].map(id => filing(id, "13.1", day("2026-04-01")))
   exchange =
     serve(path => healthy_reply(path.lower_ascii()), () => screen_all(batch, each(0, 1 << 20)))
   expect exchange.result == ["rejected 81 2026-02-09", "held", "rejected 81 2026-02-09", "held"]
 }
 
 // ## A model, written from the spec
-// These tables are what the fake acquirer has, in days from the start of 2026.
+// These tables are what the fake acquirer has, in days after `new_year`.
+
+const new_year = day("2026-01-01")
+const current_day = 364
 
 table Sale    | id: Str       | bought: Int? | delivered: Int? {
   first       | "t1"          | 0            | 9
@@ -118,18 +112,18 @@ fn expected(dispute: Dispute, supply: Supply) -> Text {
   delivered = dispute.sale.delivered else match supply {
     :nothing => return "held"
     :at_sale => bought
-    :on(day) => day
+    :on(days) => days
   }
 
   is_supplied = dispute.sale.delivered is none
   if dispute.day < bought or (is_supplied and delivered < bought) { return "held" }
 
   start = if dispute.reason is :non_receipt { delivered } else { bought }
-  note = if is_supplied { " on {day_of_2026(delivered)}" } else { "" }
+  note = if is_supplied { " on {days_after(new_year, delivered)}" } else { "" }
   if start > current_day + 1 { return "held" }
   if dispute.day <= start + window { return "accepted{note}" }
   if start < bought { return "held" }
-  "rejected {dispute.day - start} {day_of_2026(start + window)}{note}"
+  "rejected {dispute.day - start} {days_after(new_year, start + window)}{note}"
 }
 
 test "a batch matches the model, whatever is supplied and the cache has room for" (
@@ -137,13 +131,15 @@ test "a batch matches the model, whatever is supplied and the cache has room for
   supplies: [Supply; 7],
   cache_bytes: CacheBytes,
 ) {
-  batch = disputes.map(dispute => filing(dispute.sale.id, dispute.reason.code, dispute.day))
+  batch = disputes.map(
+    dispute => filing(dispute.sale.id, dispute.reason.code, days_after(new_year, dispute.day))
+  )
   var supplied = Deliveries()
   for sale in Sale.all {
     match supplies[Int(sale)] {
       :nothing => {}
       :at_sale => supplied[sale.id] = :at_sale
-      :on(day) => supplied[sale.id] = :on(day_of_2026(day))
+      :on(days) => supplied[sale.id] = :on(days_after(new_year, days))
     }
   }
 
@@ -161,7 +157,7 @@ fn report_rows(batch: [Chargeback], earlier_rows: Str = "") -> List<Text> {
 }
 
 test "connections that time out count too" {
-  batch = List.filled_by(7, i => filing("t{i}", "13.1", 20))
+  batch = List.filled_by(7, i => filing("t{i}"))
   rows = serve(healthy_reply, () => report_rows(batch), connect_ms: [0, 60_000]).result
   expect rows[..5].all(row => row.contains("it wasn't sent, because its timeout"))
   expect rows[5..].all(row => row.contains(not_looked_up))
@@ -185,11 +181,12 @@ table Fate        | is_timeout: Bool | says: Str {
 // The id or the code that a request has says which row it's for, and what's to become of it.
 fn Fate.chargeback(self, number: Int) -> Chargeback {
   tag = "{@name}-{number}-"
+  in_time = day("2026-03-22")
   match self {
-    :silent_rule | :no_rule => filing(tag, tag, 80)
-    :repeated => filing("t2", "13.1", 80)
-    :in_the_future => filing(tag, "13.1", 366)
-    else => filing(tag, "13.1", 80)
+    :silent_rule | :no_rule => filing(tag, tag, in_time)
+    :repeated => filing("t2", "13.1", in_time)
+    :in_the_future => filing(tag, "13.1", days_after(today, 2))
+    else => filing(tag, "13.1", in_time)
   }
 }
 

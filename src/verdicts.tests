@@ -1,4 +1,4 @@
-fn day(text: Str) -> Date { Date.read(text) else panic("a test's date is valid") }
+import ./samples { day, filing }
 
 // An empty date stands for a record that doesn't exist.
 fn verdict_on(
@@ -11,7 +11,7 @@ fn verdict_on(
   today: Str = "9999-12-31",
 ) -> Verdict {
   judge(
-    Chargeback { transaction_id: "t1", reason_code: "c1", filing_date: day(filed) },
+    filing("t1", "c1", day(filed)),
     Rule { code: "c1", window_days, runs_from },
     Records {
       transaction_id: "t1",
