@@ -1,7 +1,10 @@
 import client
 import fake_net
 import test_peers { Step }
-import ./fake_acquirer { busy_reply, healthy_reply, reply, serve }
+import ./fake_acquirer {
+  busy_reply, first_replies, healthy_reply, no_reply, open_reply, raw_reply, reply, reply_about,
+  serve,
+}
 
 with fake_net, Http = client.new_pool(quiet: true)
 
@@ -43,12 +46,12 @@ test "a transaction's records are fetched by its id" {
 }
 
 test "an answer about something else is refused" {
-  expect serve(_ => healthy_reply("/reason-codes/10.4"), () => look_up_rule("13.1")).result
+  expect serve(_ => reply_about("/reason-codes/10.4"), () => look_up_rule("13.1")).result
     == "the rule is for another reason code"
 
   record = each("authorization", "delivery")
   mixed_up = serve(
-    path => healthy_reply(path.replace("t1/{record}", "t2/{record}")),
+    request => reply_about(request.path.replace("t1/{record}", "t2/{record}")),
     () => look_up_records("t1"),
   )
   expect mixed_up.result == "the {record} record is for another transaction"
@@ -59,8 +62,8 @@ test "a record is refused if its id is only nearly the one that was asked for" {
   id = each("T1", "0t1", "t01", "u1", "t1 ", " t1", "t", "1", "t10", "t\u{ff11}")
   record = each("authorization", "delivery")
   exchange = serve(
-    path => if path.ends_with(record) {
-      healthy_reply("/transactions/t1/{record}")
+    request => if request.path.ends_with(record) {
+      reply_about("/transactions/t1/{record}")
     } else {
       reply(404)
     },
@@ -86,7 +89,7 @@ test "a record that doesn't name one transaction is refused" {
     `{"transaction_id":"7","transaction_id":"8","delivery_date":"2026-01-10"}`,
   )
   exchange = serve(
-    path => if path.ends_with("/delivery") { reply(200, body) } else { reply(404) },
+    request => if request.path.ends_with("/delivery") { reply(200, body) } else { reply(404) },
     () => look_up_records("7"),
   )
   expect exchange.result.starts_with("can't get the delivery record: ")
@@ -106,7 +109,7 @@ test "an id can't reach another path" {
 // The rate wouldn't count the second request.
 test "a redirect isn't followed" {
   moved = "HTTP/1.1 307 Temporary Redirect\r\nlocation: /moved\r\ncontent-length: 0\r\n\r\n"
-  exchange = serve(_ => [test_peers.send(1, moved)], () => look_up_rule("13.1"))
+  exchange = serve(_ => raw_reply(moved), () => look_up_rule("13.1"))
   expect exchange.result.starts_with("can't get the rule: ") and exchange.requests.size == 1
 }
 
@@ -147,7 +150,11 @@ fn Fault.steps(self) -> List<Step> {
 test "a failed lookup isn't taken for a missing record" {
   fault = each(Fault.all)
   exchange = serve(
-    path => if path.ends_with("/delivery") { fault.steps() } else { healthy_reply(path) },
+    request => if request.path.ends_with("/delivery") {
+      fault.steps()
+    } else {
+      healthy_reply(request)
+    },
     () => look_up_records("t1"),
   )
   expect exchange.result.starts_with("can't get the delivery record: ")
@@ -156,12 +163,8 @@ test "a failed lookup isn't taken for a missing record" {
 
 test "a lookup gets past a fault that doesn't last" {
   fault = each(Fault.server_error, :reset, :silence, :cut_short)
-  var attempts = 0
   exchange = serve(
-    path => {
-      attempts += 1
-      if attempts < 3 { fault.steps() } else { healthy_reply(path) }
-    },
+    request => first_replies(request, [fault.steps(), fault.steps()]),
     () => look_up_rule("13.1"),
   )
   expect exchange.result == "30 days from delivery"
@@ -177,33 +180,23 @@ test "a 401 counts even if its body never comes, or is damaged" {
     "content-length: 999999999\r\n\r\n",
     "transfer-encoding: chunked\r\n\r\nzz\r\n",
   )
-  exchange =
-    serve(_ => [test_peers.send(1, "HTTP/1.1 401 No\r\n{rest}")], () => look_up_rule("13.1"))
+  exchange = serve(_ => raw_reply("HTTP/1.1 401 No\r\n{rest}"), () => look_up_rule("13.1"))
   expect exchange.result == "unauthorized" and exchange.requests.size == 1
 }
 
 test "tasks that ask at once stay under the rate, with their retries" {
-  var attempts = 0
   exchange = serve(
-    path => {
-      attempts += 1
-      if attempts % 5 == 0 { reply(500) } else { healthy_reply(path) }
-    },
+    request => if request.number % 5 == 0 { reply(500) } else { healthy_reply(request) },
     () => tasks.map_index(15, _ => look_up_records("t1")),
   )
-  times = exchange.requests.map(request => request.at_ms)
+  times = exchange.times()
   expect exchange.result == List.filled(15, "2026-01-01 2026-01-10") and times.size == 37
   for i in 10..times.size { expect 1000 < times[i] - times[i - 10] <= 1200 }
 }
 
 test "a server that asks for a wait gets no requests until it's over" {
-  busy = "HTTP/1.1 429 Too Many Requests\r\nretry-after: 30\r\ncontent-length: 0\r\n\r\n"
-  var attempts = 0
   exchange = serve(
-    path => {
-      attempts += 1
-      if attempts == 1 { [test_peers.send(1, busy)] } else { healthy_reply(path) }
-    },
+    request => first_replies(request, [busy_reply(429, 30, closes: false)]),
     () => look_up_records("t1"),
   )
   expect exchange.result == "2026-01-01 2026-01-10"
@@ -211,14 +204,8 @@ test "a server that asks for a wait gets no requests until it's over" {
 }
 
 test "a lookup waits out a Retry-After of a minute" {
-  var attempts = 0
-  exchange = serve(
-    path => {
-      attempts += 1
-      if attempts == 1 { busy_reply(429, 60) } else { healthy_reply(path) }
-    },
-    () => look_up_rule("13.1"),
-  )
+  exchange =
+    serve(request => first_replies(request, [busy_reply(429, 60)]), () => look_up_rule("13.1"))
   expect exchange.result == "30 days from delivery"
   expect exchange.requests[1].at_ms - exchange.requests[0].at_ms >= 60_000
 }
@@ -231,12 +218,10 @@ test "a lookup waits out any Retry-After of up to a day, while it has a try left
   refusals: Refusals,
 ) {
   record = each("authorization", "delivery")
-  var attempts = 0
   exchange = serve(
-    path => {
-      if not path.ends_with(record) { return healthy_reply(path) }
-      attempts += 1
-      refusal = refusals.get(attempts - 1) else return healthy_reply(path)
+    request => {
+      if not request.path.ends_with(record) { return healthy_reply(request) }
+      refusal = refusals.get(request.attempt - 1) else return healthy_reply(request)
       busy_reply(if refusal.is_rate_limit { 429 } else { 503 }, refusal.seconds)
     },
     () => look_up_records("t1"),
@@ -259,16 +244,11 @@ test "a Retry-After of over a day is cut to a day" {
 }
 
 test "a request that's sent again after a kept connection drops counts toward the rate" {
-  not_found = "HTTP/1.1 404 Not Found\r\ncontent-length: 0\r\n\r\n"
-  var attempts = 0
   exchange = serve(
-    _ => {
-      attempts += 1
-      if attempts % 2 == 0 { [Step { action: :close }] } else { [test_peers.send(1, not_found)] }
-    },
+    request => if request.number % 2 == 0 { no_reply() } else { open_reply(404) },
     () => List.filled_by(10, _ => look_up_rule("99")),
   )
-  times = exchange.requests.map(request => request.at_ms)
+  times = exchange.times()
   expect exchange.result == List.filled(10, "no rule") and times.size == 19
   for i in 1..times.size { expect times[i] - times[i - 1] >= 100 }
 }

@@ -50,20 +50,25 @@ pub fn reply(status: Int, body: Str = "") -> List<Step> {
 
 // The same, but the connection stays open for another request.
 pub fn open_reply(status: Int, body: Str = "") -> List<Step> {
-  [test_peers.send(1, "HTTP/1.1 {status} Reply\r\ncontent-length: {body.size}\r\n\r\n{body}")]
+  raw_reply("HTTP/1.1 {status} Reply\r\ncontent-length: {body.size}\r\n\r\n{body}")
 }
+
+// Sends just this text, and leaves the connection open.
+pub fn raw_reply(text: Str) -> List<Step> { [test_peers.send(1, text)] }
 
 // Closes the connection without answering.
 pub fn no_reply() -> List<Step> { [Step { action: :close }] }
 
-pub fn healthy_reply(path: Str) -> List<Step> {
+pub fn reply_about(path: Str) -> List<Step> {
   if body_at(path) is some(body) { reply(200, body) } else { reply(404) }
 }
 
+pub fn healthy_reply(request: Request) -> List<Step> { reply_about(request.path) }
+
 // A refusal that asks for a wait.
-pub fn busy_reply(status: Int, seconds: Int) -> List<Step> {
-  head = "HTTP/1.1 {status} Busy\r\nretry-after: {seconds}\r\nconnection: close\r\n"
-  [test_peers.send(1, "{head}content-length: 0\r\n\r\n")]
+pub fn busy_reply(status: Int, seconds: Int, closes: Bool = true) -> List<Step> {
+  head = "HTTP/1.1 {status} Busy\r\nretry-after: {seconds}\r\ncontent-length: 0\r\n"
+  raw_reply(if closes { "{head}connection: close\r\n\r\n" } else { "{head}\r\n" })
 }
 
 // The same reply, but `ms` later.
@@ -72,13 +77,16 @@ pub fn delayed(ms: Int, take steps: List<Step>) -> List<Step> {
   steps
 }
 
-pub data Request { at_ms: Int, path: Text }
+// `number` counts all requests from 1, and `attempt` counts those for this path.
+pub data Request { number: Int, attempt: Int, at_ms: Int, path: Text }
 pub data Exchange<R> { result: R, requests: List<Request> }
 
-// Runs `program` beside a server that answers each request's path with the steps from `script`.
+pub fn Exchange.times(self) -> List<Int> { @requests.map(request => request.at_ms) }
+
+// Runs `program` beside a server that answers each request with the steps from `script`.
 // `connect_ms` says how long each connection takes to open, and its last item covers the rest.
 pub fn serve<R: Owned>(
-  script: fn(Str) -> List<Step>,
+  script: fn(Request) -> List<Step>,
   program: concurrent fn() -> R,
   connect_ms: [Int] = [],
   time_limit: Duration = 1h,
@@ -88,9 +96,16 @@ pub fn serve<R: Owned>(
   outcome = with_peers(time_limit, [server], [], (event, received) => {
     message = test_peers.read_http_message(edit received) else return []
     path = message.split(' ').get(1) else panic("a request has a path")
-    requests.push(Request { at_ms: event.at_ms, path })
-    script(path)
+    attempt = 1 + requests.count(earlier => earlier.path == path)
+    request = Request { number: requests.size + 1, attempt, at_ms: event.at_ms, path }
+    requests.push(request)
+    script(request)
   }, program)
 
   Exchange { result: take outcome.result else panic("the program ends in time"), requests }
+}
+
+// A script that gives the first requests these replies, and is healthy after that.
+pub fn first_replies(request: Request, replies: [List<Step>]) -> List<Step> {
+  replies.get(request.number - 1) else healthy_reply(request)
 }

@@ -2,7 +2,9 @@ import client
 import fake_net
 import test_peers { Step }
 import ./acquirer { LookupFailure }
-import ./fake_acquirer { busy_reply, delayed, healthy_reply, no_reply, open_reply, reply, serve }
+import ./fake_acquirer {
+  busy_reply, delayed, first_replies, healthy_reply, no_reply, open_reply, raw_reply, reply, serve,
+}
 
 with fake_net, Http = client.new_pool(quiet: true)
 
@@ -29,16 +31,15 @@ fn run(rate: Rate, count: Int) { _ = run_on(rate, List.filled_by(count, _ => "t1
 // Returns when the server got each request. It closes every connection after one answer, so each
 // request is held up by the next of `connect_ms`.
 fn arrivals(requests: Int, runs: [Int], connect_ms: List<Int>, fails_every: Int = 0) -> List<Int> {
-  var attempts = 0
   exchange = serve(
-    path => {
-      attempts += 1
-      if fails_every > 0 and attempts % fails_every == 0 { reply(500) } else { healthy_reply(path) }
+    request => {
+      is_failing = fails_every > 0 and request.number % fails_every == 0
+      if is_failing { reply(500) } else { healthy_reply(request) }
     },
     () => for count in runs { run(Rate { requests, period: 1s }, count) },
     connect_ms: connect_ms + [0],
   )
-  exchange.requests.map(request => request.at_ms)
+  exchange.times()
 }
 
 fn keeps_to(requests: Int, times: [Int]) -> Bool {
@@ -63,34 +64,18 @@ test "with a quick server, requests are only a tenth slower than the rate" {
 
 // The first request spends 1.75 s in a gateway's queue, and only then reaches the server.
 test "a request still counts toward the rate after the lookup beside it has failed" {
-  var attempts = 0
   exchange = serve(
-    path => {
-      attempts += 1
-      match attempts {
-        1 => delayed(1750, healthy_reply(path))
-        2 => reply(403)
-        else => healthy_reply(path)
-      }
-    },
+    request => first_replies(request, [delayed(1750, healthy_reply(request)), reply(403)]),
     () => run(Rate { requests: 2, period: 1s }, 3),
   )
-  var times = exchange.requests.map(request => request.at_ms)
+  var times = exchange.times()
   times[0] += 1750
   expect times.size == 6 and keeps_to(2, times.sorted())
 }
 
 test "a Retry-After is obeyed after the lookup beside it has failed" {
-  var attempts = 0
   exchange = serve(
-    path => {
-      attempts += 1
-      match attempts {
-        1 => delayed(300, busy_reply(429, 8))
-        2 => reply(403)
-        else => healthy_reply(path)
-      }
-    },
+    request => first_replies(request, [delayed(300, busy_reply(429, 8)), reply(403)]),
     () => run(Rate { requests: 20, period: 1s }, 2),
   )
   expect exchange.requests[2].at_ms >= exchange.requests[0].at_ms + 300 + 8000
@@ -98,16 +83,12 @@ test "a Retry-After is obeyed after the lookup beside it has failed" {
 
 test "a request that's dropped on a kept connection stays in the rate, after a failed lookup" {
   (status, body) = each((403, ""), (400, ""), (200, "<html>"))
-  var attempts = 0
   exchange = serve(
-    _ => {
-      attempts += 1
-      if attempts == 1 { open_reply(status, body) } else { no_reply() }
-    },
+    request => if request.number == 1 { open_reply(status, body) } else { no_reply() },
     () => run(Rate { requests: 1, period: 1s }, 1),
   )
   expect exchange.requests[1].path != exchange.requests[0].path
-  expect keeps_to(1, exchange.requests.map(request => request.at_ms))
+  expect keeps_to(1, exchange.times())
 }
 
 // The second record is still waiting for its turn when the first is forbidden.
@@ -115,16 +96,12 @@ fn serve_second_record<R: Owned>(
   replies: [List<Step>],
   program: concurrent fn() -> R,
 ) -> fake_acquirer.Exchange<R> {
-  var attempts = 0
-  serve(_ => {
-    attempts += 1
-    if attempts == 1 { open_reply(403) } else { replies.get(attempts - 2) else reply(404) }
-  }, program)
+  all_replies = [open_reply(403)] + replies
+  serve(request => all_replies.get(request.number - 1) else reply(404), program)
 }
 
 test "a 401 is still seen after a failed lookup, even if it's damaged or its first try is dropped" {
-  refusal =
-    each(open_reply(401), [test_peers.send(1, "HTTP/1.1 401 No\r\ncontent-length: 99\r\n\r\n\{")])
+  refusal = each(open_reply(401), raw_reply("HTTP/1.1 401 No\r\ncontent-length: 99\r\n\r\n\{"))
   replies: List<List<Step>> = if each(true, false) { [no_reply(), refusal] } else { [refusal] }
   exchange = serve_second_record(replies, () => run_on(Rate { requests: 1, period: 1s }, ["t1"]))
   expect exchange.result == [LookupFailure.unauthorized]
@@ -133,7 +110,7 @@ test "a 401 is still seen after a failed lookup, even if it's damaged or its fir
 
 test "a Retry-After is still obeyed after a failed lookup, even if its body or its first try is dropped" {
   head = "HTTP/1.1 {each(429, 503)} Busy\r\nretry-after: 8\r\ncontent-length: {each(0, 99)}\r\n\r\n"
-  busy: List<Step> = [test_peers.send(1, head), Step { action: :close }]
+  busy = raw_reply(head) + no_reply()
   replies: List<List<Step>> = if each(true, false) { [no_reply(), busy] } else { [busy] }
   exchange = serve_second_record(replies, () => run(Rate { requests: 1, period: 1s }, 2))
   expect exchange.requests[replies.size + 1].at_ms >= exchange.requests[replies.size].at_ms + 8000
@@ -207,12 +184,8 @@ test "however each request ends, the server gets no more than its rate, and the 
   fates: [Fate; 12],
 ) {
   ids = List.filled_by(6, i => "t{i}")
-  var attempts = 0
   exchange = serve(
-    path => {
-      attempts += 1
-      fates[(attempts - 1) % fates.size].steps(path)
-    },
+    request => fates[(request.number - 1) % fates.size].steps(request.path),
     () => run_on(Rate { requests, period: 1s }, ids),
   )
 
@@ -241,13 +214,14 @@ test "whatever becomes of each of a transaction's records, the server gets no mo
   ids = List.filled_by(4, i => "t{i}")
   var first_paths = Map<Text, Text>()
   exchange = serve(
-    path => {
+    request => {
+      path = request.path
       is_first = first_paths.get_or_insert(path.cut_last('/').0, path) == path
       outcome = if is_first { first } else { other }
       Fate { outward: 0, back: 0, outcome, closes: false }.steps(path)
     },
     () => run_on(Rate { requests, period: 1s }, ids),
   )
-  expect keeps_to(requests, exchange.requests.map(request => request.at_ms))
+  expect keeps_to(requests, exchange.times())
   expect has_one_to_three_tries(ids, exchange.requests)
 }

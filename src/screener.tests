@@ -2,7 +2,7 @@ import client
 import fake_net
 import test_peers { Step }
 import time { Date }
-import ./fake_acquirer { Exchange, healthy_reply, reply, serve }
+import ./fake_acquirer { Exchange, Request, healthy_reply, reply, reply_about, serve }
 import ./report
 import ./samples { day, days_after, filing }
 
@@ -58,12 +58,10 @@ test "transactions that are disputed once don't push a repeated one out of the c
 test "a failed lookup isn't kept" {
   failing =
     each("/reason-codes/13.1", "/transactions/t1/authorization", "/transactions/t1/delivery")
-  var failures = 0
   exchange = serve(
-    path => {
-      if path != failing or failures == 3 { return healthy_reply(path) }
-      failures += 1
-      reply(503)
+    request => {
+      is_failing = request.path == failing and request.attempt <= 3
+      if is_failing { reply(503) } else { healthy_reply(request) }
     },
     () => screen_all(List.filled(2, filing("t1", "13.1", day("2026-01-21"))), 1 << 20),
   )
@@ -72,8 +70,10 @@ test "a failed lookup isn't kept" {
 
 test "a server that ignores case can't get one id judged on another's records, cached or not" {
   batch = ["t1", "T1", "t1", "T1"].map(id => filing(id, "13.1", day("2026-04-01")))
-  exchange =
-    serve(path => healthy_reply(path.lower_ascii()), () => screen_all(batch, each(0, 1 << 20)))
+  exchange = serve(
+    request => reply_about(request.path.lower_ascii()),
+    () => screen_all(batch, each(0, 1 << 20)),
+  )
   expect exchange.result == ["rejected 81 2026-02-09", "held", "rejected 81 2026-02-09", "held"]
 }
 
@@ -190,7 +190,8 @@ fn Fate.chargeback(self, number: Int) -> Chargeback {
   }
 }
 
-fn fated_reply(path: Str) -> List<Step> {
+fn fated_reply(request: Request) -> List<Step> {
+  path = request.path
   half_a_body = test_peers.send(1, "HTTP/1.1 200 OK\r\ncontent-length: 99\r\n\r\n\{")
   match Fate.all.first_where(fate => path.contains("/{fate.name}-")) else Fate.answered {
     :silent_rule | :silent_records => []
