@@ -40,9 +40,9 @@ test "a rule is fetched by its code" {
 }
 
 test "a transaction's records are fetched by its id" {
-  expect serve(healthy_reply, () => look_up_records("t1")).result == "2026-01-01 2026-01-10"
+  expect serve(healthy_reply, () => look_up_records("t1")).result == "2026-02-01 2026-03-15"
   expect serve(healthy_reply, () => look_up_records("undelivered")).result == "2026-01-01 none"
-  expect serve(healthy_reply, () => look_up_records("t9")).result == "none none"
+  expect serve(healthy_reply, () => look_up_records("unknown")).result == "none none"
 }
 
 test "an answer about something else is refused" {
@@ -75,7 +75,7 @@ test "a record is refused if its id is only nearly the one that was asked for" {
 test "a rule is refused if its code is only nearly the one that was asked for" {
   (asked, sent) =
     each(("c08", "C08"), ("C8", "C08"), ("030", "30"), ("13.10", "13.1"), ("13", "13.1"))
-  body = "\{\"code\":\"{sent}\",\"window_days\":30,\"runs_from\":\"delivery\"\}"
+  body = fake_acquirer.rule_body(sent, 30, "delivery")
   expect serve(_ => reply(200, body), () => look_up_rule(asked)).result
     == "the rule is for another reason code"
   expect serve(_ => reply(200, body), () => look_up_rule(sent)).result == "30 days from delivery"
@@ -96,7 +96,7 @@ test "a record that doesn't name one transaction is refused" {
 }
 
 test "an id can't reach another path" {
-  escaped = serve(healthy_reply, () => look_up_records("t1/delivery?"))
+  escaped = serve(_ => reply(404), () => look_up_records("t1/delivery?"))
   expect escaped.result == "none none"
   expect escaped.requests.all(
     request => request.path.starts_with("/transactions/t1%2Fdelivery%3F/")
@@ -190,7 +190,7 @@ test "tasks that ask at once stay under the rate, with their retries" {
     () => tasks.map_index(15, _ => look_up_records("t1")),
   )
   times = exchange.times()
-  expect exchange.result == List.filled(15, "2026-01-01 2026-01-10") and times.size == 37
+  expect exchange.result == List.filled(15, "2026-02-01 2026-03-15") and times.size == 37
   for i in 10..times.size { expect 1000 < times[i] - times[i - 10] <= 1200 }
 }
 
@@ -199,7 +199,7 @@ test "a server that asks for a wait gets no requests until it's over" {
     request => first_replies(request, [busy_reply(429, 30, closes: false)]),
     () => look_up_records("t1"),
   )
-  expect exchange.result == "2026-01-01 2026-01-10"
+  expect exchange.result == "2026-02-01 2026-03-15"
   expect exchange.requests[1].at_ms - exchange.requests[0].at_ms >= 30_000
 }
 
@@ -227,7 +227,7 @@ test "a lookup waits out any Retry-After of up to a day, while it has a try left
     () => look_up_records("t1"),
     time_limit: 49h,
   )
-  expect exchange.result == "2026-01-01 2026-01-10"
+  expect exchange.result == "2026-02-01 2026-03-15"
 
   tries = exchange.requests.filter(request => request.path.ends_with(record))
   for i, refusal in refusals {

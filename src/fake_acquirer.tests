@@ -3,45 +3,48 @@ import test_peers { Step, with_peers }
 
 pub const url: Url = "http://acquirer:80"
 
-// Each transaction's id, its date, and its delivery date, which is empty if it has no such record.
-const transactions: List<(Text, Text, Text)> = [
-  ("t1", "2026-01-01", "2026-01-10"),
-  ("t2", "2026-02-01", "2026-03-15"),
-  ("undelivered", "2026-01-01", ""),
-  ("unsent", "2026-02-01", ""),
-  ("backdated", "2026-02-01", "2026-01-21"),
-  ("postdated", "2026-02-01", "2027-01-02"),
+// Each reason code, its window in days, and what that runs from.
+const rules: List<(Text, Int, Text)> = [
+  ("10.4", 60, "transaction"),
+  ("11.3", 120, "transaction"),
+  ("12.5", 30, "transaction"),
+  ("13.1", 30, "delivery"),
 ]
+
+// When a transaction was made, and when it was delivered. A date is empty if it has no such record.
+table dates_of(id: Str) -> (Str, Str) {
+  "early"             => ("2026-01-01", "2026-01-10")
+  "undelivered"       => ("2026-01-01", "")
+  "unsent"            => ("2026-02-01", "")
+  "backdated"         => ("2026-02-01", "2026-01-21")
+  "postdated"         => ("2026-02-01", "2027-01-02")
+  "unknown" or "13.1" => ("", "")  // That id is spelled like a code, on purpose.
+  else                => ("2026-02-01", "2026-03-15")
+}
 
 // Returns the body that a healthy server sends for this path, or none for a 404.
 pub fn body_at(path: Str) -> Text? {
-  if path == "/reason-codes/10.4" {
-    return `{"code":"10.4","window_days":60,"runs_from":"transaction"}`
-  }
-
-  if path == "/reason-codes/13.1" {
-    return `{"code":"13.1","window_days":30,"runs_from":"delivery"}`
-  }
-
-  for (id, bought, delivered) in transactions {
-    if path == "/transactions/{id}/authorization" {
-      return "\{\"transaction_id\":\"{id}\",\"transaction_date\":\"{bought}\",\"amount\":950\}"
+  match path.split('/').list() {
+    ["", "reason-codes", asked] => {
+      (code, days, runs_from) = try rules.first_where(rule => rule.0 == asked)
+      rule_body(code, days, runs_from)
     }
-
-    if path == "/transactions/{id}/delivery" and not delivered.is_empty() {
-      return "\{\"transaction_id\":\"{id}\",\"delivery_date\":\"{delivered}\"\}"
+    ["", "transactions", id, "authorization"] if not dates_of(id).0.is_empty() => {
+      "\{\"transaction_id\":\"{id}\",\"transaction_date\":\"{dates_of(id).0}\",\"amount\":950\}"
     }
+    ["", "transactions", id, "delivery"] if not dates_of(id).1.is_empty() => {
+      delivery_body(id, dates_of(id).1)
+    }
+    else => none
   }
-
-  none
 }
 
-// The same, from a server that has every transaction, each with the dates of t2.
-pub fn body_for_any_id(path: Str) -> Text? {
-  rest = path.strip_prefix("/transactions/") else return body_at(path)
-  id = rest.cut('/').0
-  body = try body_at(path.replace("/{id}/", "/t2/"))
-  body.replace("t2", id)
+pub fn rule_body(code: Str, days: Int, runs_from: Str) -> Text {
+  "\{\"code\":\"{code}\",\"window_days\":{days},\"runs_from\":\"{runs_from}\"\}"
+}
+
+pub fn delivery_body(id: Str, date: Str) -> Text {
+  "\{\"transaction_id\":\"{id}\",\"delivery_date\":\"{date}\"\}"
 }
 
 pub fn reply(status: Int, body: Str = "") -> List<Step> {

@@ -12,7 +12,6 @@ with scenarios
 
 shared type Server {
   requests: List<PeerRequest> = [],
-  has_every_id: Bool = false,
   only_answered_id: Text? = none,
   overrides: Map<Text, FakeResponse> = Map(),
   first_responses: List<FakeResponse?> = [],
@@ -33,13 +32,7 @@ Server is Peers {
       return FakeResponse { delay_ms: 3_600_000 }
     }
 
-    found = if @has_every_id {
-      fake_acquirer.body_for_any_id(path)
-    } else {
-      fake_acquirer.body_at(path)
-    }
-
-    body = found else return FakeResponse { status: 404 }
+    body = fake_acquirer.body_at(path) else return FakeResponse { status: 404 }
     FakeResponse { body }
   }
 }
@@ -65,14 +58,14 @@ fn refusal(message: Str) -> CommandResult {
 }
 
 const sample_report = """
-  t1,10.4,2026-03-02,accepted,,,
-  t1,10.4,2026-03-03,rejected,61,2026-03-02,late from the transaction on 2026-01-01
+  early,10.4,2026-03-02,accepted,,,
+  early,10.4,2026-03-03,rejected,61,2026-03-02,late from the transaction on 2026-01-01
   t2,13.1,2026-04-14,accepted,,,
   t2,13.1,2026-04-15,rejected,31,2026-04-14,late from the delivery on 2026-03-15
   undelivered,13.1,2026-12-01,held,,,no delivery record
   undelivered,10.4,2026-12-01,held,,,no delivery record
-  t9,10.4,2026-03-02,held,,,no authorization record
-  t1,99,2026-03-02,held,,,no rule for this reason code
+  unknown,10.4,2026-03-02,held,,,no authorization record
+  early,99,2026-03-02,held,,,no rule for this reason code
   t2,10.4,2026-01-31,held,,,filed before the transaction date
   """
 
@@ -283,7 +276,6 @@ test "a batch is refused if two stray quotes would hide chargebacks" {
 
 test "a real note may span lines" {
   with_tool(() => {
-    Peers.has_every_id = true
     note = "\"Called twice.\nNo reply, so filed.\""
     sheet = each(
       "{noted_header}\nt1,13.1,2026-03-20,{note}\nt2,13.1,2026-04-15,\n",
@@ -310,7 +302,6 @@ const rows_around_tomorrow = "t1,13.1,2026-04-14\nt2,13.1,2026-04-15\nt3,99,2062
 
 test "a chargeback that's dated later than tomorrow is held, and needs no request" {
   with_tool(() => {
-    Peers.has_every_id = true
     set_clock("2026-04-13T23:59:00Z")
     expect screen(rows_around_tomorrow) == CommandResult {
       stdout: report_header
@@ -350,7 +341,6 @@ test "a row is held as filed in the future, with no request, just if it's dated 
   filings: Filings,
 ) {
   with_tool(() => {
-    Peers.has_every_id = true
     set_clock("2026-12-31T{(minute / 60).zero_pad(2)}:{(minute % 60).zero_pad(2)}:00Z")
     rows = List.filled_by(filings.size, i => {
       date = days_after(day("2026-12-31"), filings[i].days_ahead)
@@ -377,7 +367,6 @@ const not_looked_up = `held,,,"not looked up, because the acquirer stopped answe
 
 test "after five timeouts in a row, the rest are held without a request" {
   with_tool(() => {
-    Peers.has_every_id = true
     Peers.only_answered_id = "t5"
     rows = List.filled_by(12, i => "t{i + 1},13.1,2026-03-20")
     run = screen(rows.join("\n"))
@@ -435,11 +424,6 @@ test "nothing is screened if the deliveries can't be read" {
 // has no authorization record, and asking for t7's delivery fails.
 fn lose_delivery_records() {
   set_clock("2026-07-01T12:00:00Z")
-  Peers.has_every_id = true
-  Peers.overrides["/reason-codes/10.4"] = FakeResponse {
-    body: `{"code":"10.4","window_days":120,"runs_from":"transaction"}`,
-  }
-
   for number in 2..=6 {
     Peers.overrides["/transactions/t{number}/delivery"] = FakeResponse { status: 404 }
   }
@@ -463,10 +447,10 @@ const supplied_report = """
   t1,13.1,2026-04-15,rejected,31,2026-04-14,late from the delivery on 2026-03-15
   t2,13.1,2026-04-14,accepted,,,supplied delivery 2026-03-15
   t2,13.1,2026-04-15,rejected,31,2026-04-14,late from the delivery on 2026-03-15; supplied delivery 2026-03-15
-  t2,10.4,2026-06-02,rejected,121,2026-06-01,late from the transaction on 2026-02-01; supplied delivery 2026-03-15
+  t2,11.3,2026-06-02,rejected,121,2026-06-01,late from the transaction on 2026-02-01; supplied delivery 2026-03-15
   t3,13.1,2026-03-04,rejected,31,2026-03-03,late from the delivery on 2026-02-01; supplied delivery 2026-02-01
-  t3,10.4,2026-06-01,accepted,,,supplied delivery 2026-02-01
-  t4,10.4,2026-04-15,held,,,supplied delivery is dated before the transaction
+  t3,11.3,2026-06-01,accepted,,,supplied delivery 2026-02-01
+  t4,11.3,2026-04-15,held,,,supplied delivery is dated before the transaction
   t4,13.1,2026-01-20,held,,,filed before the transaction date
   t5,13.1,2026-04-15,held,,,no delivery record
   t6,13.1,2026-04-15,held,,,no authorization record
@@ -511,7 +495,6 @@ const late_filing = "13.1,2026-04-15,rejected,31,2026-04-14,late from the delive
 test "decisions are carried over into a batch that has changed, and the rest are screened" {
   with_tool(() => {
     set_clock("2026-07-01T12:00:00Z")
-    Peers.has_every_id = true
     earlier = """
       t1,13.1,2026-03-20,accepted,,,
       t2,13.1,2026-04-15,held,,,no delivery record
@@ -590,7 +573,7 @@ table Id       | cell: Str {
 
 table Code    | cell: Str {
   non_receipt | "13.1"
-  fraud       | "10.4"
+  from_sale   | "11.3"
   unknown     | "99"
 }
 
@@ -704,7 +687,6 @@ const keep_three = "--rate 20 --keep merchant --keep case --keep amount"
 
 fn lose_delivery_of_t3() {
   set_clock("2026-07-01T12:00:00Z")
-  Peers.has_every_id = true
   Peers.overrides["/transactions/t3/delivery"] = FakeResponse { status: 404 }
 }
 
@@ -827,29 +809,23 @@ test "resuming prints what a fresh run does, whichever columns either pass keeps
 
 // ## Impossible delivery dates
 
-// Every transaction was made on 2026-02-01, and both codes have 30 days.
 fn deliver_on(dates: [(Str, Str)]) {
   set_clock("2026-07-01T12:00:00Z")
-  Peers.has_every_id = true
-  Peers.overrides["/reason-codes/10.4"] = FakeResponse {
-    body: `{"code":"10.4","window_days":30,"runs_from":"transaction"}`,
-  }
-
   for (id, date) in dates {
     Peers.overrides["/transactions/{id}/delivery"] = FakeResponse {
-      body: "\{\"transaction_id\":\"{id}\",\"delivery_date\":\"{date}\"\}",
+      body: fake_acquirer.delivery_body(id, date),
     }
   }
 }
 
 const report_on_impossible_dates = """
   p1,13.1,2026-03-20,held,,,delivery is dated before the transaction
-  p1,10.4,2026-03-20,rejected,47,2026-03-03,late from the transaction on 2026-02-01
+  p1,12.5,2026-03-20,rejected,47,2026-03-03,late from the transaction on 2026-02-01
   p2,13.1,2026-03-02,accepted,,,
   p2,13.1,2026-03-20,held,,,delivery is dated before the transaction
   p3,13.1,2026-02-20,held,,,delivery is dated in the future
   p3,13.1,2026-01-20,held,,,filed before the transaction date
-  p3,10.4,2026-02-20,accepted,,,
+  p3,12.5,2026-02-20,accepted,,,
   p4,13.1,2026-06-30,accepted,,,
   p5,13.1,2026-06-30,held,,,delivery is dated in the future
   """
@@ -902,10 +878,10 @@ type Uses = List<Use> where it.size <= 5
 test "every file that's named is used, or the run is refused" (uses: Uses) {
   with_tool(() => {
     write_file("a.csv", "{deliveries_header}unsent,2026-03-15\n")
-    write_file("first.csv", "{report_header}t9,13.1,2026-04-14,accepted,,,\n")
+    write_file("first.csv", "{report_header}unknown,13.1,2026-04-14,accepted,,,\n")
     write_file(
       "--resume",
-      "--deliveries,{batch_header},unsent,13.1,2026-04-14\n,t9,13.1,2026-04-14",
+      "--deliveries,{batch_header},unsent,13.1,2026-04-14\n,unknown,13.1,2026-04-14",
     )
     words = uses.map(use => {
       (name, value) = use.option.name_and_value
@@ -997,7 +973,6 @@ const token_refusal =
 // At the lowest rates, the second record is still waiting for its turn when the first one fails.
 test "a 401 for one record stops the run after a 403 for the other" {
   with_tool(() => {
-    Peers.has_every_id = true
     (forbidden, refused) = each(("authorization", "delivery"), ("delivery", "authorization"))
     Peers.overrides["/transactions/t1/{forbidden}"] = FakeResponse { status: 403 }
     Peers.overrides["/transactions/t1/{refused}"] = FakeResponse { status: 401, delay_ms: 300 }
@@ -1034,7 +1009,7 @@ test "the exit code is 3 just if the server answered 401, whatever it did with o
       }))
     }
 
-    run = run_command("--rate {rate}", input: batch_header + filings_of("t1 t2 t9"))
+    run = run_command("--rate {rate}", input: batch_header + filings_of("t1 t2 unknown"))
     given = answers.first_items(Peers.requests.size - 1)
     expect (run.exit_code == 3) == given.any(((answer, _)) => answer is :refused)
   })

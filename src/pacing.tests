@@ -157,7 +157,7 @@ fn Fate.reply(self, status: Int, body: Str = "") -> List<Step> {
 
 fn Fate.steps(self, path: Str) -> List<Step> {
   steps = match @outcome {
-    :answered => @reply(200, fake_acquirer.body_for_any_id(path) else panic("it has every record"))
+    :answered => @reply(200, fake_acquirer.body_at(path) else panic("it has every record"))
     :missing => @reply(404)
     :forbidden => @reply(403)
     :garbled => @reply(200, "<html>")

@@ -47,29 +47,30 @@ fn count_requests(exchange: Exchange<List<Text>>, path: Str) -> Int {
 }
 
 test "transactions that are disputed once don't push a repeated one out of the cache" {
-  var batch = [filing("t1", "13.1", day("2026-01-21"))] + List.filled_by(20, i => filing("once{i}"))
-  batch.push(filing("t1", "13.1", day("2026-04-01")))
+  var batch =
+    [filing("early", "13.1", day("2026-01-21"))] + List.filled_by(20, i => filing("once{i}"))
+  batch.push(filing("early", "13.1", day("2026-04-01")))
   exchange = serve(healthy_reply, () => screen_all(batch, 2000))
   expect exchange.result.last() == "rejected 81 2026-02-09"
-  expect count_requests(exchange, "/transactions/t1/delivery") == 1
+  expect count_requests(exchange, "/transactions/early/delivery") == 1
   expect count_requests(exchange, "/reason-codes/13.1") == 1
 }
 
 test "a failed lookup isn't kept" {
   failing =
-    each("/reason-codes/13.1", "/transactions/t1/authorization", "/transactions/t1/delivery")
+    each("/reason-codes/13.1", "/transactions/early/authorization", "/transactions/early/delivery")
   exchange = serve(
     request => {
       is_failing = request.path == failing and request.attempt <= 3
       if is_failing { reply(503) } else { healthy_reply(request) }
     },
-    () => screen_all(List.filled(2, filing("t1", "13.1", day("2026-01-21"))), 1 << 20),
+    () => screen_all(List.filled(2, filing("early", "13.1", day("2026-01-21"))), 1 << 20),
   )
   expect exchange.result == ["held", "accepted"]
 }
 
 test "a server that ignores case can't get one id judged on another's records, cached or not" {
-  batch = ["t1", "T1", "t1", "T1"].map(id => filing(id, "13.1", day("2026-04-01")))
+  batch = ["early", "EARLY", "early", "EARLY"].map(id => filing(id, "13.1", day("2026-04-01")))
   exchange = serve(
     request => reply_about(request.path.lower_ascii()),
     () => screen_all(batch, each(0, 1 << 20)),
@@ -84,7 +85,7 @@ const new_year = day("2026-01-01")
 const current_day = 364
 
 table Sale    | id: Str       | bought: Int? | delivered: Int? {
-  first       | "t1"          | 0            | 9
+  first       | "early"       | 0            | 9
   second      | "t2"          | 31           | 73
   undelivered | "undelivered" | 0            | none
   late_sale   | "unsent"      | 31           | none
@@ -96,7 +97,7 @@ table Sale    | id: Str       | bought: Int? | delivered: Int? {
 table Reason  | code: Str | window: Int? {
   fraud       | "10.4"    | 60
   non_receipt | "13.1"    | 30
-  unknown     | "t1"      | none
+  unknown     | "early"   | none
 }
 
 type FilingDay = Int where 0 <= it <= 120
@@ -200,11 +201,7 @@ fn fated_reply(request: Request) -> List<Step> {
     :reset => [Step { action: :reset }]
     :forbidden => reply(403)
     :gateway_gave_up => reply(504)
-    else => if fake_acquirer.body_for_any_id(path) is some(body) {
-      reply(200, body)
-    } else {
-      reply(404)
-    }
+    else => if fake_acquirer.body_at(path) is some(body) { reply(200, body) } else { reply(404) }
   }
 }
 
