@@ -1,9 +1,8 @@
 import client
 import fake_net
-import test_peers { Step }
 import ./fake_acquirer {
-  busy_reply, first_replies, healthy_reply, no_reply, open_reply, raw_reply, reply, reply_about,
-  serve,
+  Answer, busy_reply, first_replies, healthy_reply, no_reply, open_reply, raw_reply, reply,
+  reply_about, serve,
 }
 
 with fake_net, Http = client.new_pool(quiet: true)
@@ -124,47 +123,27 @@ test "a rule that makes no sense is refused" {
     .starts_with("can't get the rule: ")
 }
 
-table Fault    | attempts: Int {
-  server_error | 3
-  reset        | 3
-  silence      | 3
-  cut_short    | 3
-  forbidden    | 1
-  bad_date     | 1
-}
-
-fn Fault.steps(self) -> List<Step> {
-  match self {
-    :server_error => reply(500)
-    :reset => [Step { action: :reset }]
-    :silence => []
-    :cut_short => [
-      test_peers.send(1, "HTTP/1.1 200 OK\r\ncontent-length: 99\r\n\r\n\{"),
-      Step { action: :close },
-    ]
-    :forbidden => reply(403)
-    :bad_date => reply(200, `{"transaction_id":"t1","delivery_date":"2026-02-30"}`)
-  }
-}
-
 test "a failed lookup isn't taken for a missing record" {
-  fault = each(Fault.all)
+  (fault, attempts) = each(
+    (each(Answer.server_error, :reset, :silent, :cut_in_body), 3),
+    (each(Answer.forbidden, :bad_date), 1),
+  )
   exchange = serve(
     request => if request.path.ends_with("/delivery") {
-      fault.steps()
+      fault.steps(request.path)
     } else {
       healthy_reply(request)
     },
     () => look_up_records("t1"),
   )
   expect exchange.result.starts_with("can't get the delivery record: ")
-  expect exchange.requests.count(request => request.path.ends_with("/delivery")) == fault.attempts
+  expect exchange.requests.count(request => request.path.ends_with("/delivery")) == attempts
 }
 
 test "a lookup gets past a fault that doesn't last" {
-  fault = each(Fault.server_error, :reset, :silence, :cut_short)
+  fault = each(Answer.server_error, :reset, :silent, :cut_in_body)
   exchange = serve(
-    request => first_replies(request, [fault.steps(), fault.steps()]),
+    request => first_replies(request, List.filled(2, fault.steps(request.path))),
     () => look_up_rule("13.1"),
   )
   expect exchange.result == "30 days from delivery"

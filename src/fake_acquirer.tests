@@ -62,9 +62,7 @@ pub fn raw_reply(text: Str) -> List<Step> { [test_peers.send(1, text)] }
 // Closes the connection without answering.
 pub fn no_reply() -> List<Step> { [Step { action: :close }] }
 
-pub fn reply_about(path: Str) -> List<Step> {
-  if body_at(path) is some(body) { reply(200, body) } else { reply(404) }
-}
+pub fn reply_about(path: Str) -> List<Step> { Answer.healthy.steps(path) }
 
 pub fn healthy_reply(request: Request) -> List<Step> { reply_about(request.path) }
 
@@ -76,8 +74,51 @@ pub fn busy_reply(status: Int, seconds: Int, closes: Bool = true) -> List<Step> 
 
 // The same reply, but `ms` later.
 pub fn delayed(ms: Int, take steps: List<Step>) -> List<Step> {
-  steps[0].after_ms += ms
+  if not steps.is_empty() { steps[0].after_ms += ms }
   steps
+}
+
+// The ways that the server may treat a request. Those with a status are whole responses.
+pub table Answer  | status: Int? | body: Str {
+  healthy         | none         | ""
+  unauthorized    | 401          | ""
+  forbidden       | 403          | ""
+  missing         | 404          | ""
+  busy            | 429          | ""
+  asks_to_wait    | 429          | ""
+  server_error    | 500          | ""
+  unavailable     | 503          | ""
+  gateway_timeout | 504          | ""
+  not_json        | 200          | "<html>"
+  no_fields       | 200          | `{}`
+  bad_date        | 200          | `{"transaction_id":"t1","delivery_date":"2026-02-30"}`
+  dropped         | none         | ""
+  reset           | none         | ""
+  cut_in_headers  | none         | ""
+  cut_in_body     | none         | ""
+  stalled_in_body | none         | ""
+  silent          | none         | ""
+}
+
+// The Retry-After of `:asks_to_wait`.
+pub const wait_seconds = 4
+
+// `closes` says whether the connection is closed after a whole response.
+pub fn Answer.steps(self, path: Str, closes: Bool = true) -> List<Step> {
+  part_of_body = raw_reply("HTTP/1.1 200 OK\r\ncontent-length: 99\r\n\r\n\{")
+  (status, body): (Int, Text) = match self {
+    :healthy => if body_at(path) is some(found) { (200, found) } else { (404, "") }
+    :asks_to_wait => return busy_reply(429, wait_seconds)
+    :dropped => return no_reply()
+    :reset => return [Step { action: :reset }]
+    :cut_in_headers => return raw_reply("HTTP/1.1 200 OK\r\ncontent-le") + no_reply()
+    :cut_in_body => return part_of_body + no_reply()
+    :stalled_in_body => return part_of_body
+    :silent => return []
+    else => (@status else panic("the others are whole responses"), @body)
+  }
+
+  if closes { reply(status, body) } else { open_reply(status, body) }
 }
 
 // `number` counts all requests from 1, and `attempt` counts those for this path.

@@ -3,7 +3,8 @@ import fake_net
 import test_peers { Step }
 import ./acquirer { LookupFailure }
 import ./fake_acquirer {
-  busy_reply, delayed, first_replies, healthy_reply, no_reply, open_reply, raw_reply, reply, serve,
+  Answer, busy_reply, delayed, first_replies, healthy_reply, no_reply, open_reply, raw_reply, reply,
+  serve,
 }
 
 with fake_net, Http = client.new_pool(quiet: true)
@@ -133,43 +134,15 @@ test "however long each request is held up, runs and their retries stay under th
   expect times.size >= 2 * runs.sum() and keeps_to(requests, times)
 }
 
-type Outcome =
-  | answered
-  | missing
-  | forbidden
-  | garbled
-  | server_error
-  | busy
-  | dropped
-  | reset
-  | cut_short
-  | silent
+// After a 401 nothing more is asked for, so there'd be no rate to check.
+type AnyBut401 = Answer where it is not :unauthorized
 
 // What becomes of a request once it's sent: how long it takes to reach the server, how long the
 // answer takes to come back, what that is, and whether the connection is closed after a whole one.
-data Fate { outward: Tenths, back: Tenths, outcome: Outcome, closes: Bool }
+data Trip { outward: Tenths, back: Tenths, answer: AnyBut401, closes: Bool }
 
-const busy_seconds = 4
-
-fn Fate.reply(self, status: Int, body: Str = "") -> List<Step> {
-  if @closes { reply(status, body) } else { open_reply(status, body) }
-}
-
-fn Fate.steps(self, path: Str) -> List<Step> {
-  steps = match @outcome {
-    :answered => @reply(200, fake_acquirer.body_at(path) else panic("it has every record"))
-    :missing => @reply(404)
-    :forbidden => @reply(403)
-    :garbled => @reply(200, "<html>")
-    :server_error => @reply(500)
-    :busy => busy_reply(429, busy_seconds)
-    :dropped => no_reply()
-    :reset => [Step { action: :reset }]
-    :cut_short => [test_peers.send(1, "HTTP/1.1 200 OK\r\ncontent-le"), Step { action: :close }]
-    :silent => return []
-  }
-
-  delayed((@outward + @back) * 100, steps)
+fn Trip.steps(self, path: Str) -> List<Step> {
+  delayed((@outward + @back) * 100, @answer.steps(path, @closes))
 }
 
 // Whether every record was asked for, and none more often than it may be.
@@ -181,24 +154,24 @@ fn has_one_to_three_tries(ids: [Text], received: [fake_acquirer.Request]) -> Boo
 
 test "however each request ends, the server gets no more than its rate, and the waits it asks for" (
   requests: Requests,
-  fates: [Fate; 12],
+  trips: [Trip; 12],
 ) {
   ids = List.filled_by(6, i => "t{i}")
   exchange = serve(
-    request => fates[(request.number - 1) % fates.size].steps(request.path),
+    request => trips[(request.number - 1) % trips.size].steps(request.path),
     () => run_on(Rate { requests, period: 1s }, ids),
   )
 
   var arrival_times = List<Int>()
   for i, request in exchange.requests {
-    fate = fates[i % fates.size]
-    arrival_times.push(request.at_ms + fate.outward * 100)
-    if fate.outcome is :busy {
-      asked_at = request.at_ms + (fate.outward + fate.back) * 100 + 1
+    trip = trips[i % trips.size]
+    arrival_times.push(request.at_ms + trip.outward * 100)
+    if trip.answer is :asks_to_wait {
+      asked_at = request.at_ms + (trip.outward + trip.back) * 100 + 1
 
       // A request may cross with the reply, since the fake network takes up to 1 ms each way.
       expect not exchange.requests.any(
-        other => asked_at + 2 < other.at_ms < asked_at + busy_seconds * 1000
+        other => asked_at + 2 < other.at_ms < asked_at + fake_acquirer.wait_seconds * 1000
       )
     }
   }
@@ -207,9 +180,10 @@ test "however each request ends, the server gets no more than its rate, and the 
   expect has_one_to_three_tries(ids, exchange.requests)
 }
 
-// Delays hide most bursts, so here every reply is quick, and every pair of outcomes is tried.
+// Delays hide most bursts, so here every reply is quick, and every pair of answers is tried.
 test "whatever becomes of each of a transaction's records, the server gets no more than its rate" {
-  (first, other) = (each(Outcome.all), each(Outcome.all))
+  answers = Answer.all.filter(answer => answer is not :unauthorized)
+  (first, other) = (each(answers), each(answers))
   requests = each(1, 2)
   ids = List.filled_by(4, i => "t{i}")
   var first_paths = Map<Text, Text>()
@@ -217,8 +191,8 @@ test "whatever becomes of each of a transaction's records, the server gets no mo
     request => {
       path = request.path
       is_first = first_paths.get_or_insert(path.cut_last('/').0, path) == path
-      outcome = if is_first { first } else { other }
-      Fate { outward: 0, back: 0, outcome, closes: false }.steps(path)
+      answer = if is_first { first } else { other }
+      answer.steps(path, closes: false)
     },
     () => run_on(Rate { requests, period: 1s }, ids),
   )

@@ -2,7 +2,7 @@ import client
 import fake_net
 import test_peers { Step }
 import time { Date }
-import ./fake_acquirer { Exchange, Request, healthy_reply, reply, reply_about, serve }
+import ./fake_acquirer { Answer, Exchange, Request, healthy_reply, reply, reply_about, serve }
 import ./report
 import ./samples { day, days_after, filing }
 
@@ -164,19 +164,20 @@ test "connections that time out count too" {
   expect rows[5..].all(row => row.contains(not_looked_up))
 }
 
-// What becomes of a chargeback while the server is still being asked, and what its row then says.
-table Fate        | is_timeout: Bool | says: Str {
-  silent_rule     | true             | "no response arrived in time"
-  silent_records  | true             | "no response arrived in time"
-  stalled_body    | true             | "the call's timeout (10 s by default) ran out"
-  answered        | false            | "accepted"
-  repeated        | false            | "accepted"
-  no_rule         | false            | "no rule for this reason code"
-  in_the_future   | false            | "filed in the future"
-  forbidden       | false            | "403"
-  gateway_gave_up | false            | "504"
-  reset           | false            | "closed or reset"
-  cut_short       | false            | "closed or broken"
+// What becomes of a chargeback while the server is still being asked: how the requests for its
+// records are answered, or for its rule if it has a code of its own, and what its row then says.
+table Fate        | answer: Answer   | is_timeout: Bool | says: Str {
+  silent_on_rule  | :silent          | true             | "no response arrived in time"
+  silent          | :silent          | true             | "no response arrived in time"
+  stalled_in_body | :stalled_in_body | true             | "the call's timeout (10 s by default) ran out"
+  healthy         | :healthy         | false            | "accepted"
+  repeated        | :healthy         | false            | "accepted"
+  missing_rule    | :missing         | false            | "no rule for this reason code"
+  in_the_future   | :healthy         | false            | "filed in the future"
+  forbidden       | :forbidden       | false            | "403"
+  gateway_timeout | :gateway_timeout | false            | "504"
+  reset           | :reset           | false            | "closed or reset"
+  cut_in_body     | :cut_in_body     | false            | "closed or broken"
 }
 
 // The id or the code that a request has says which row it's for, and what's to become of it.
@@ -184,7 +185,7 @@ fn Fate.chargeback(self, number: Int) -> Chargeback {
   tag = "{@name}-{number}-"
   in_time = day("2026-03-22")
   match self {
-    :silent_rule | :no_rule => filing(tag, tag, in_time)
+    :silent_on_rule | :missing_rule => filing(tag, tag, in_time)
     :repeated => filing("t2", "13.1", in_time)
     :in_the_future => filing(tag, "13.1", days_after(today, 2))
     else => filing(tag, "13.1", in_time)
@@ -192,17 +193,8 @@ fn Fate.chargeback(self, number: Int) -> Chargeback {
 }
 
 fn fated_reply(request: Request) -> List<Step> {
-  path = request.path
-  half_a_body = test_peers.send(1, "HTTP/1.1 200 OK\r\ncontent-length: 99\r\n\r\n\{")
-  match Fate.all.first_where(fate => path.contains("/{fate.name}-")) else Fate.answered {
-    :silent_rule | :silent_records => []
-    :stalled_body => [half_a_body]
-    :cut_short => [half_a_body, Step { action: :close }]
-    :reset => [Step { action: :reset }]
-    :forbidden => reply(403)
-    :gateway_gave_up => reply(504)
-    else => if fake_acquirer.body_at(path) is some(body) { reply(200, body) } else { reply(404) }
-  }
+  fate = Fate.all.first_where(fate => request.path.contains("/{fate.name}-")) else Fate.healthy
+  fate.answer.steps(request.path)
 }
 
 type StreakLength = Int where 1 <= it <= 6
@@ -232,10 +224,10 @@ test "the server is asked until five rows in a row have timed out, and never aft
 }
 
 test "any other outcome starts the count again, and none ends the giving up" {
-  four = List.filled(4, Fate.silent_records)
+  four = List.filled(4, Fate.silent)
   fate = each(Fate.all)
   check_giving_up(
-    [Fate.repeated] + four + [fate] + four + [:stalled_body, fate, :repeated, :answered]
+    [Fate.repeated] + four + [fate] + four + [:stalled_in_body, fate, :repeated, :healthy]
   )
 }
 
@@ -290,27 +282,25 @@ test "a second pass gives up just after five timeouts in a row that are new" (
   hanging: StreakLength,
 ) {
   var mixed = List<Rerun>()
-  for drawn in reruns {
-    mixed.append([drawn, rerun(:silent_records, :silent_records, hanging)])
-  }
+  for drawn in reruns { mixed.append([drawn, rerun(:silent, :silent, hanging)]) }
 
-  check_second_pass(mixed + [rerun(none, :silent_rule, 6)])
+  check_second_pass(mixed + [rerun(none, :silent_on_rule, 6)])
 }
 
 test "only a row that times out in both passes, in any way, leaves the count as it is" {
   fate = each(Fate.all)
-  (earlier, now) = each((fate, Fate.silent_records), (Fate.silent_records, fate))
+  (earlier, now) = each((fate, Fate.silent), (Fate.silent, fate))
   check_second_pass([
-    rerun(none, :silent_rule, 4),
+    rerun(none, :silent_on_rule, 4),
     rerun(earlier, now),
-    rerun(none, :silent_rule),
-    rerun(:silent_rule, :answered),
+    rerun(none, :silent_on_rule),
+    rerun(:silent_on_rule, :healthy),
   ])
 }
 
 test "a second pass gets past rows whose connections timed out" {
-  batch = List.filled_by(6, i => Fate.silent_records.chargeback(i))
+  batch = List.filled_by(6, i => Fate.silent.chargeback(i))
   first = serve(healthy_reply, () => report_rows(batch[..5]), connect_ms: [60_000]).result
   expect serve(fated_reply, () => report_rows(batch, first.join(""))).result
-    .all(row => row.contains(Fate.silent_records.says))
+    .all(row => row.contains(Fate.silent.says))
 }
