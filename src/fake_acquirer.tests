@@ -12,6 +12,7 @@ const rules: List<(Text, Int, Text)> = [
 ]
 
 // When a transaction was made, and when it was delivered. A date is empty if it has no such record.
+// An id such as delivered-2026-01-31 gives its own delivery date.
 table dates_of(id: Str) -> (Str, Str) {
   "early"             => ("2026-01-01", "2026-01-10")
   "undelivered"       => ("2026-01-01", "")
@@ -19,11 +20,11 @@ table dates_of(id: Str) -> (Str, Str) {
   "backdated"         => ("2026-02-01", "2026-01-21")
   "postdated"         => ("2026-02-01", "2027-01-02")
   "unknown" or "13.1" => ("", "")  // That id is spelled like a code, on purpose.
-  else                => ("2026-02-01", "2026-03-15")
+  else                => ("2026-02-01", id.strip_prefix("delivered-") else "2026-03-15")
 }
 
 // Returns the body that a healthy server sends for this path, or none for a 404.
-pub fn body_at(path: Str) -> Text? {
+fn body_at(path: Str) -> Text? {
   match path.split('/').list() {
     ["", "reason-codes", asked] => {
       (code, days, runs_from) = try rules.first_where(rule => rule.0 == asked)
@@ -33,7 +34,7 @@ pub fn body_at(path: Str) -> Text? {
       "\{\"transaction_id\":\"{id}\",\"transaction_date\":\"{dates_of(id).0}\",\"amount\":950\}"
     }
     ["", "transactions", id, "delivery"] if not dates_of(id).1.is_empty() => {
-      delivery_body(id, dates_of(id).1)
+      "\{\"transaction_id\":\"{id}\",\"delivery_date\":\"{dates_of(id).1}\"\}"
     }
     else => none
   }
@@ -41,10 +42,6 @@ pub fn body_at(path: Str) -> Text? {
 
 pub fn rule_body(code: Str, days: Int, runs_from: Str) -> Text {
   "\{\"code\":\"{code}\",\"window_days\":{days},\"runs_from\":\"{runs_from}\"\}"
-}
-
-pub fn delivery_body(id: Str, date: Str) -> Text {
-  "\{\"transaction_id\":\"{id}\",\"delivery_date\":\"{date}\"\}"
 }
 
 pub fn reply(status: Int, body: Str = "") -> List<Step> {
@@ -87,6 +84,7 @@ pub table Answer  | status: Int? | body: Str {
   busy            | 429          | ""
   asks_to_wait    | 429          | ""
   server_error    | 500          | ""
+  bad_gateway     | 502          | ""
   unavailable     | 503          | ""
   gateway_timeout | 504          | ""
   not_json        | 200          | "<html>"
@@ -103,22 +101,28 @@ pub table Answer  | status: Int? | body: Str {
 // The Retry-After of `:asks_to_wait`.
 pub const wait_seconds = 4
 
+// Returns the status and the body of the response, or none if there isn't a whole one.
+pub fn Answer.response(self, path: Str) -> (Int, Text)? {
+  if self is not :healthy { return (try @status, @body) }
+  if body_at(path) is some(body) { (200, body) } else { (404, "") }
+}
+
 // `closes` says whether the connection is closed after a whole response.
 pub fn Answer.steps(self, path: Str, closes: Bool = true) -> List<Step> {
   part_of_body = raw_reply("HTTP/1.1 200 OK\r\ncontent-length: 99\r\n\r\n\{")
-  (status, body): (Int, Text) = match self {
-    :healthy => if body_at(path) is some(found) { (200, found) } else { (404, "") }
-    :asks_to_wait => return busy_reply(429, wait_seconds)
-    :dropped => return no_reply()
-    :reset => return [Step { action: :reset }]
-    :cut_in_headers => return raw_reply("HTTP/1.1 200 OK\r\ncontent-le") + no_reply()
-    :cut_in_body => return part_of_body + no_reply()
-    :stalled_in_body => return part_of_body
-    :silent => return []
-    else => (@status else panic("the others are whole responses"), @body)
+  match self {
+    :asks_to_wait => busy_reply(429, wait_seconds)
+    :dropped => no_reply()
+    :reset => [Step { action: :reset }]
+    :cut_in_headers => raw_reply("HTTP/1.1 200 OK\r\ncontent-le") + no_reply()
+    :cut_in_body => part_of_body + no_reply()
+    :stalled_in_body => part_of_body
+    :silent => []
+    else => {
+      (status, body) = @response(path) else panic("the others are whole responses")
+      if closes { reply(status, body) } else { open_reply(status, body) }
+    }
   }
-
-  if closes { reply(status, body) } else { open_reply(status, body) }
 }
 
 // `number` counts all requests from 1, and `attempt` counts those for this path.

@@ -1,43 +1,68 @@
 // These tests run the real main against a fake acquirer, on a simulated network and clock.
 import csv
 import server/scenarios {
-  Behavior, CommandResult, FakeResponse, PeerRequest, Peers, move_clock, peer_address, run_command,
-  set_peer, set_peer_behavior, start_command, wait, write_file,
+  CommandResult, FakeResponse, PeerRequest, Peers, move_clock, peer_address, run_command, set_peer,
+  start_command, wait, write_file,
 }
 import time
-import ./fake_acquirer
+import ./fake_acquirer { Answer }
 import ./samples { day, days_after }
 
 with scenarios
 
-shared type Server {
-  requests: List<PeerRequest> = [],
-  only_answered_id: Text? = none,
-  overrides: Map<Text, FakeResponse> = Map(),
-  first_responses: List<FakeResponse?> = [],
+// A scene's server has no say in its connections, and `answer` sets any Retry-After.
+type SceneAnswer = Answer
+  where it is not :reset | :cut_in_headers | :cut_in_body | :stalled_in_body | :asks_to_wait
+
+data Script {
+  path: Text,
+  answer: SceneAnswer,
+  delay: Duration = 0s,
+  retry_after: Int? = none,
+  is_once: Bool = false,
 }
+
+fn Script.response(self, path: Str) -> FakeResponse {
+  if @answer is :silent { return FakeResponse { delay_ms: 1h.ms() } }
+
+  (status, body) = @answer.response(path) else (0, "")  // A status of 0 drops the connection.
+  var headers = List<(Text, Text)>()
+  if @retry_after is some(seconds) { headers.push(("retry-after", "{seconds}")) }
+  FakeResponse { status, headers, body, delay_ms: @delay.ms() }
+}
+
+shared type Server { requests: List<PeerRequest> = [], scripts: List<Script> = [] }
 
 fn path_of(request: PeerRequest) -> Text { "/" + request.route[1..].join("/") }
 
 Server is Peers {
   fn respond(edit self, request: PeerRequest) -> FakeResponse {
     @requests.push(request)
-    if @first_responses.get(@requests.size - 1) is some(some(response)) { return response }
-
     path = path_of(request)
-    if @overrides.get(path) is some(response) { return response }
-    if @only_answered_id is some(id)
-        and path.starts_with("/transactions/")
-        and not path.contains("/{id}/") {
-      return FakeResponse { delay_ms: 3_600_000 }
-    }
-
-    body = fake_acquirer.body_at(path) else return FakeResponse { status: 404 }
-    FakeResponse { body }
+    at = @scripts.find_where(script => path.starts_with(script.path))
+      else return Script { path, answer: :healthy }.response(path)
+    response = @scripts[at].response(path)
+    if @scripts[at].is_once { @scripts.remove(at) }
+    response
   }
 }
 
 with Peers = Server {}
+
+// Has the server give this answer for every path that begins with `path`, unless an earlier call
+// covers it. The rest get what fake_acquirer has.
+fn answer(
+  path: Str,
+  given: SceneAnswer,
+  delay: Duration = 0s,
+  retry_after: Int? = none,
+  is_once: Bool = false,
+) {
+  Peers.scripts.push(Script { path, answer: given, delay, retry_after, is_once })
+}
+
+// Takes back what `answer` said of this path.
+fn end_answer(path: Str) { Peers.scripts.retain(script => script.path != path) }
 
 fn requested_paths() -> List<Text> { Peers.requests.map(path_of) }
 
@@ -88,11 +113,7 @@ test "each chargeback is listed with its decision, from a file or from standard 
 
 test "a failed lookup holds its chargeback, and the rest are screened" {
   with_tool(() => {
-    set_peer_behavior("acquirer", Behavior {
-      path: "/transactions/t1/delivery",
-      response: :status(503),
-    })
-
+    answer("/transactions/t1/delivery", :unavailable)
     run = screen("t1,13.1,2026-12-01\nt2,13.1,2026-04-14")
     expect run == CommandResult {
       exit_code: 1,
@@ -136,7 +157,7 @@ test "the token is sent, and the run stops if it's refused" {
     expect Peers.requests.map(request => request.header("authorization") else "none")
       == List.filled(3, "Bearer placeholder")
 
-    set_peer("acquirer", :status(401))
+    answer("/", :unauthorized)
     expect screen(sample_rows()) == CommandResult {
       exit_code: 3,
       stdout: report_header,
@@ -195,7 +216,7 @@ test "runs that follow each other stay under the rate together" {
 // The program can't tell a slow answer from a request that was slow to arrive.
 test "a request counts toward the rate until a period after it's answered" {
   with_tool(() => {
-    set_peer_behavior("acquirer", Behavior { delay: 5s })
+    answer("/", :healthy, delay: 5s)
     expect run_command("--rate 1", input: "{batch_header}t1,10.4,2026-03-02").exit_code == 0
     times = Peers.requests.map(request => request.at)
     expect times.size == 3
@@ -367,7 +388,8 @@ const not_looked_up = `held,,,"not looked up, because the acquirer stopped answe
 
 test "after five timeouts in a row, the rest are held without a request" {
   with_tool(() => {
-    Peers.only_answered_id = "t5"
+    answer("/transactions/t5/", :healthy)
+    answer("/transactions/", :silent)
     rows = List.filled_by(12, i => "t{i + 1},13.1,2026-03-20")
     run = screen(rows.join("\n"))
     listed = run.stdout.lines()
@@ -420,18 +442,6 @@ test "nothing is screened if the deliveries can't be read" {
   })
 }
 
-// Every transaction was made on 2026-02-01, but only t1 has a delivery record, for 2026-03-15. t6
-// has no authorization record, and asking for t7's delivery fails.
-fn lose_delivery_records() {
-  set_clock("2026-07-01T12:00:00Z")
-  for number in 2..=6 {
-    Peers.overrides["/transactions/t{number}/delivery"] = FakeResponse { status: 404 }
-  }
-
-  Peers.overrides["/transactions/t6/authorization"] = FakeResponse { status: 404 }
-  Peers.overrides["/transactions/t7/delivery"] = FakeResponse { status: 500 }
-}
-
 const sample_deliveries = """
   transaction_id,delivery_date
   t1,2026-04-01
@@ -459,7 +469,9 @@ const supplied_report = """
 
 test "a supplied date is used just where the acquirer answers 404, cached or not" {
   with_tool(() => {
-    lose_delivery_records()
+    for number in 2..=5 { answer("/transactions/t{number}/delivery", :missing) }
+    answer("/transactions/t6/", :missing)
+    answer("/transactions/t7/delivery", :server_error)
     write_file("deliveries.csv", sample_deliveries)
     arguments = "--deliveries deliveries.csv --cache-size {each("0", "16M")}"
     expect screen(batch_rows_of(supplied_report), arguments) == CommandResult {
@@ -494,7 +506,6 @@ const late_filing = "13.1,2026-04-15,rejected,31,2026-04-14,late from the delive
 
 test "decisions are carried over into a batch that has changed, and the rest are screened" {
   with_tool(() => {
-    set_clock("2026-07-01T12:00:00Z")
     earlier = """
       t1,13.1,2026-03-20,accepted,,,
       t2,13.1,2026-04-15,held,,,no delivery record
@@ -529,7 +540,7 @@ test "decisions are carried over into a batch that has changed, and the rest are
 
 test "a decision that used a supplied date is made again, on what's supplied now" {
   with_tool(() => {
-    lose_delivery_records()
+    answer("/transactions/t2/delivery", :missing)
     write_file("report.csv", "{report_header}{supplied_report}\n")
     write_file("deliveries.csv", sample_deliveries.replace("t2,2026-03-15", "t2,2026-03-16"))
     (arguments, decision) = each(
@@ -547,7 +558,7 @@ test "a decision that used a supplied date is made again, on what's supplied now
 
 test "a carried row leaves the count of timeouts alone, and is carried even after giving up" {
   with_tool(() => {
-    set_peer_behavior("acquirer", Behavior { delay: 1h })
+    answer("/", :silent)
     rows = List.filled_by(14, i => "t{i + 1},13.1,2026-03-20")
     carried = List.filled_by(7, i => "{rows[2 * i]},accepted,,,")
     write_file("report.csv", "{report_header}{carried.join("\n")}\n")
@@ -563,12 +574,12 @@ test "a carried row leaves the count of timeouts alone, and is carried even afte
   })
 }
 
-table Id       | cell: Str {
-  delivered    | "t1"
-  undelivered  | "t2"
-  unauthorized | "t6"
-  formula      | "a;-b"
-  lookalike    | "a;'-b"
+table Id      | cell: Str {
+  delivered   | "t1"
+  undelivered | "unsent"
+  unknown     | "unknown"
+  formula     | "a;-b"
+  lookalike   | "a;'-b"
 }
 
 table Code    | cell: Str {
@@ -586,8 +597,8 @@ table Filed | cell: Str {
 
 table Supplied | rows: Str {
   nothing      | ""
-  at_sale      | "t1,at sale\nt2,at sale\n"
-  later        | "t2,2026-03-16\nt6,2026-03-16\n"
+  at_sale      | "t1,at sale\nunsent,at sale\n"
+  later        | "unsent,2026-03-16\nunknown,2026-03-16\n"
 }
 
 data Dispute { id: Id, code: Code, filed: Filed, is_in_first_batch: Bool }
@@ -608,17 +619,15 @@ test "resuming from the program's own report prints what a fresh run does" (
   lost: BytesLost,
 ) {
   with_tool(() => {
-    lose_delivery_records()
-    Peers.overrides["/transactions/a;'-b/delivery"] = FakeResponse { status: 404 }
-    if has_outage {
-      Peers.overrides["/reason-codes/13.1"] = FakeResponse { status: 403 }
-    }
+    set_clock("2026-07-01T12:00:00Z")
+    answer("/transactions/a;'-b/delivery", :missing)
+    if has_outage { answer("/reason-codes/13.1", :forbidden) }
 
     first_batch = disputes.filter(row => row.is_in_first_batch).reversed()
     first = screen_with(first_batch, supplied[0]).stdout
     write_file("report.csv", first.first_bytes(max(first.size - lost, report_header.size)))
 
-    _ = Peers.overrides.swap_remove("/reason-codes/13.1")
+    end_answer("/reason-codes/13.1")
     fresh = screen_with(disputes, supplied[1])
     expect fresh.exit_code == 0
     expect screen_with(disputes, supplied[1], "--resume report.csv") == fresh
@@ -685,14 +694,9 @@ const report_with_cases = """
 
 const keep_three = "--rate 20 --keep merchant --keep case --keep amount"
 
-fn lose_delivery_of_t3() {
-  set_clock("2026-07-01T12:00:00Z")
-  Peers.overrides["/transactions/t3/delivery"] = FakeResponse { status: 404 }
-}
-
 test "each row has its own kept cells, in the order given, for no more requests" {
   with_tool(() => {
-    lose_delivery_of_t3()
+    answer("/transactions/t3/delivery", :missing)
     expect run_command(keep_three, input: batch_with_cases)
       == CommandResult { stdout: "{report_with_cases}\n" }
     expect Peers.requests.size == 7
@@ -704,7 +708,6 @@ test "each row has its own kept cells, in the order given, for no more requests"
 
 test "a kept note can't add a row or run as a formula" {
   with_tool(() => {
-    lose_delivery_of_t3()
     rows = "t1,13.1,2026-04-14,\"Called twice.\nNo reply.\"\nt2,13.1,2026-04-14,=1+1\n"
     expect run_command("--rate 20 --keep note", input: "{noted_header}\n{rows}") == CommandResult {
       stdout: header_with("note")
@@ -725,7 +728,7 @@ test "a batch with no chargebacks still gets the kept names" {
 
 test "a second pass takes its kept cells from the batch, and not from the earlier report" {
   with_tool(() => {
-    lose_delivery_of_t3()
+    answer("/transactions/t3/delivery", :missing)
     write_file("report.csv", "{report_with_cases}\n")
     write_file("deliveries.csv", "{deliveries_header}t3,2026-03-15\n")
     arguments = "{keep_three} --resume report.csv --deliveries deliveries.csv"
@@ -774,10 +777,8 @@ test "keeping columns only adds each row's own cells, whatever its decision" (
   has_outage: Bool,
 ) {
   with_tool(() => {
-    lose_delivery_records()
-    if has_outage {
-      Peers.overrides["/reason-codes/13.1"] = FakeResponse { status: 403 }
-    }
+    set_clock("2026-07-01T12:00:00Z")
+    if has_outage { answer("/reason-codes/13.1", :forbidden) }
 
     plain = screen_cases(cases, :nothing)
     asked = requested_paths().sorted()
@@ -799,7 +800,7 @@ test "resuming prints what a fresh run does, whichever columns either pass keeps
   keeping: [Keeping; 2],
 ) {
   with_tool(() => {
-    lose_delivery_records()
+    set_clock("2026-07-01T12:00:00Z")
     write_file("report.csv", screen_cases(cases.reversed(), keeping[0]).stdout)
     fresh = screen_cases(cases, keeping[1])
     expect fresh.exit_code == 0
@@ -809,37 +810,25 @@ test "resuming prints what a fresh run does, whichever columns either pass keeps
 
 // ## Impossible delivery dates
 
-fn deliver_on(dates: [(Str, Str)]) {
-  set_clock("2026-07-01T12:00:00Z")
-  for (id, date) in dates {
-    Peers.overrides["/transactions/{id}/delivery"] = FakeResponse {
-      body: fake_acquirer.delivery_body(id, date),
-    }
-  }
-}
-
 const report_on_impossible_dates = """
-  p1,13.1,2026-03-20,held,,,delivery is dated before the transaction
-  p1,12.5,2026-03-20,rejected,47,2026-03-03,late from the transaction on 2026-02-01
-  p2,13.1,2026-03-02,accepted,,,
-  p2,13.1,2026-03-20,held,,,delivery is dated before the transaction
-  p3,13.1,2026-02-20,held,,,delivery is dated in the future
-  p3,13.1,2026-01-20,held,,,filed before the transaction date
-  p3,12.5,2026-02-20,accepted,,,
-  p4,13.1,2026-06-30,accepted,,,
-  p5,13.1,2026-06-30,held,,,delivery is dated in the future
+  delivered-0001-01-01,13.1,2026-03-20,held,,,delivery is dated before the transaction
+  delivered-0001-01-01,12.5,2026-03-20,rejected,47,2026-03-03,late from the transaction on 2026-02-01
+  delivered-2026-01-31,13.1,2026-03-02,accepted,,,
+  delivered-2026-01-31,13.1,2026-03-20,held,,,delivery is dated before the transaction
+  delivered-9999-12-31,13.1,2026-02-20,held,,,delivery is dated in the future
+  delivered-9999-12-31,13.1,2026-01-20,held,,,filed before the transaction date
+  delivered-9999-12-31,12.5,2026-02-20,accepted,,,
+  delivered-2026-07-02,13.1,2026-06-30,accepted,,,
+  delivered-2026-07-03,13.1,2026-06-30,held,,,delivery is dated in the future
   """
 
 test "an impossible delivery date holds a chargeback, even if another date is supplied" {
   with_tool(() => {
-    deliver_on([
-      ("p1", "0001-01-01"),
-      ("p2", "2026-01-31"),
-      ("p3", "9999-12-31"),
-      ("p4", "2026-07-02"),
-      ("p5", "2026-07-03"),
-    ])
-    write_file("deliveries.csv", "{deliveries_header}p1,2026-03-15\np3,2026-03-15\n")
+    set_clock("2026-07-01T12:00:00Z")
+    write_file(
+      "deliveries.csv",
+      deliveries_header + "delivered-0001-01-01,2026-03-15\ndelivered-9999-12-31,2026-03-15\n",
+    )
     arguments = each("", "--deliveries deliveries.csv")
     expect screen(batch_rows_of(report_on_impossible_dates), arguments)
       == CommandResult { stdout: "{report_header}{report_on_impossible_dates}\n" }
@@ -905,14 +894,6 @@ test "every file that's named is used, or the run is refused" (uses: Uses) {
 
 // ## A second pass over rows that timed out
 
-fn answer_records_of(ids: [Str], response: FakeResponse) {
-  for id in ids {
-    for record in ["authorization", "delivery"] {
-      Peers.overrides["/transactions/{id}/{record}"] = response
-    }
-  }
-}
-
 fn filings_of(ids: Str) -> Text { ids.words().map(id => "{id},13.1,2026-04-14\n").join("") }
 
 // Returns the ids of the rows that end in this way.
@@ -925,15 +906,15 @@ const no_response = " record: no response arrived in time"
 
 // The server never answers for h1 to h5, and has a passing fault for t1.
 fn make_first_pass() {
-  lose_delivery_of_t3()
-  answer_records_of(["h1", "h2", "h3", "h4", "h5"], FakeResponse { delay_ms: 3_600_000 })
-  answer_records_of(["t1"], FakeResponse { status: 503 })
+  answer("/transactions/t3/delivery", :missing)
+  answer("/transactions/h", :silent)
+  answer("/transactions/t1/", :unavailable)
   first = screen(filings_of(scattered_ids))
   expect ids_ending(first, no_response) == "h1 h2 h3 h4 h5"
   expect ids_ending(first, "503") == "t1" and ids_ending(first, "no delivery record") == "t3"
 
   write_file("first.csv", first.stdout)
-  Peers.overrides.retain((path, _) => not path.contains("/t1/"))
+  end_answer("/transactions/t1/")
   Peers.requests.clear()
 }
 
@@ -954,8 +935,8 @@ test "a second pass gets past five rows that time out again" {
 test "a second pass still gives up after five new timeouts" {
   with_tool(() => {
     make_first_pass()
-    Peers.overrides.clear()
-    Peers.only_answered_id = "nobody"
+    end_answer("/transactions/t3/delivery")
+    answer("/transactions/", :silent)
     run = screen(filings_of("{scattered_ids} n1 n2 n3 n4"), "--resume first.csv")
     expect ids_ending(run, no_response) == "h1 h2 h3 h4 h5 t1 t3 n1 n2 n3"
     expect ids_ending(run, "accepted,,,") == "g1 g2 g3 g4 g5"
@@ -974,23 +955,12 @@ const token_refusal =
 test "a 401 for one record stops the run after a 403 for the other" {
   with_tool(() => {
     (forbidden, refused) = each(("authorization", "delivery"), ("delivery", "authorization"))
-    Peers.overrides["/transactions/t1/{forbidden}"] = FakeResponse { status: 403 }
-    Peers.overrides["/transactions/t1/{refused}"] = FakeResponse { status: 401, delay_ms: 300 }
+    answer("/transactions/t1/{forbidden}", :forbidden)
+    answer("/transactions/t1/{refused}", :unauthorized, delay: 300ms)
     expect run_command("--rate {each(100, 20, 2, 1)}", input: batch_header + filings_of("t1 t2"))
       == CommandResult { exit_code: 3, stdout: report_header, stderr: token_refusal }
     expect not requested_paths().any(path => path.contains("t2"))
   })
-}
-
-table Answer | status: Int? {
-  healthy    | none
-  garbled    | 200
-  refused    | 401
-  forbidden  | 403
-  missing    | 404
-  busy       | 429
-  broken     | 500
-  dropped    | 0
 }
 
 type Tenths = Int where 0 <= it <= 30
@@ -998,32 +968,25 @@ type LowRate = Int where 1 <= it <= 30
 
 // The rule is answered, and then these are the answers to the next requests, whatever they're for.
 test "the exit code is 3 just if the server answered 401, whatever it did with other requests" (
-  answers: [(Answer, Tenths); 6],
+  answers: [(SceneAnswer, Tenths); 6],
   rate: LowRate,
 ) {
   with_tool(() => {
-    Peers.first_responses.push(none)
-    for (answer, tenths) in answers {
-      Peers.first_responses.push(answer.status.map(status => {
-        FakeResponse { status, delay_ms: tenths * 100 }
-      }))
+    for (given, tenths) in answers {
+      answer("/transactions/", given, delay: tenths * 100ms, is_once: true)
     }
 
     run = run_command("--rate {rate}", input: batch_header + filings_of("t1 t2 unknown"))
-    given = answers.first_items(Peers.requests.size - 1)
-    expect (run.exit_code == 3) == given.any(((answer, _)) => answer is :refused)
+    used = answers.first_items(Peers.requests.size - 1)
+    expect (run.exit_code == 3) == used.any(((given, _)) => given is :unauthorized)
   })
 }
 
 test "once a record has failed, the other only gets a first try, and doesn't change the reason" {
   with_tool(() => {
     (forbidden, other) = each(("authorization", "delivery"), ("delivery", "authorization"))
-    Peers.overrides["/transactions/t1/{forbidden}"] = FakeResponse { status: 403 }
-    Peers.overrides["/transactions/t1/{other}"] = each(
-      FakeResponse { delay_ms: 3_600_000 },
-      FakeResponse { status: 502, headers: [("retry-after", "3600")] },
-    )
-
+    answer("/transactions/t1/{forbidden}", :forbidden)
+    answer("/transactions/t1/{other}", each(Answer.silent, :bad_gateway), retry_after: 3600)
     run = run_command("--rate {each(100, 2, 1)}", input: batch_header + filings_of("t1"))
     paths = requested_paths()
     at = paths.find("/transactions/t1/{forbidden}") else panic("each record is asked for")
@@ -1035,7 +998,7 @@ test "once a record has failed, the other only gets a first try, and doesn't cha
 
 test "a record that's still waiting for its turn isn't asked for after a 401" {
   with_tool(() => {
-    Peers.first_responses = [none, FakeResponse { status: 401 }]
+    answer("/transactions/", :unauthorized, is_once: true)
     expect run_command("--rate 1", input: batch_header + filings_of("t1")).exit_code == 3
     expect Peers.requests.size == 2
   })
@@ -1045,7 +1008,7 @@ test "a record that's still waiting for its turn isn't asked for after a 401" {
 
 test "a row of spaces is skipped, in the batch and in the deliveries" {
   with_tool(() => {
-    lose_delivery_of_t3()
+    answer("/transactions/t3/delivery", :missing)
     write_file("d.csv", "{deliveries_header}\" \", \nt3,2026-03-15\n")
     expect screen("t1,13.1,2026-04-14\n, ,\nt3,13.1,2026-04-14\n", "--deliveries d.csv")
       == CommandResult {
