@@ -601,19 +601,47 @@ table Supplied | rows: Str {
   later        | "unsent,2026-03-16\nunknown,2026-03-16\n"
 }
 
-data Dispute { id: Id, code: Code, filed: Filed, is_in_first_batch: Bool }
-type Disputes = List<Dispute> where it.size <= 6
-type BytesLost = Int where 0 <= it <= 100
-
-fn screen_with(disputes: [Dispute], supplied: Supplied, arguments: Str = "") -> CommandResult {
-  write_file("deliveries.csv", deliveries_header + supplied.rows)
-  rows = disputes.map(row => "{row.id.cell},{row.code.cell},{row.filed.cell}")
-  screen(rows.join("\n"), "--deliveries deliveries.csv {arguments}")
+table Note | written: Str            | shown: Str {
+  blank    | " "                     | ""
+  number   | " 007 "                 | "007"
+  comma    | `"Smith, ""Jo"""`       | `Smith, "Jo"`
+  lines    | "\"Called.\nNo reply\"" | "Called.\u{fffd}No reply"
+  formula  | "=1+1"                  | "'=1+1"
 }
+
+table Keeping | names: List<Text> {
+  nothing     | []
+  one         | ["case"]
+  both        | ["note", "case"]
+}
+
+data Case { id: Id, code: Code, filed: Filed, note: Note, follows_gap: Bool }
+type Cases = List<Case> where it.size <= 6
+
+// A row's case is its position in `cases`.
+fn screen_cases(
+  cases: [Case],
+  supplied: Supplied,
+  keeping: Keeping,
+  arguments: Str = "",
+) -> CommandResult {
+  var sheet = "case,{noted_header}\n"
+  for number, row in cases {
+    if row.follows_gap { sheet.add(",,,,\n\n") }
+    sheet.add("{number},{row.id.cell},{row.code.cell},{row.filed.cell},{row.note.written}\n")
+  }
+
+  write_file("deliveries.csv", deliveries_header + supplied.rows)
+  keep = keeping.names.map(name => "--keep {name}").join(" ")
+  run_command("--rate 100 --deliveries deliveries.csv {keep} {arguments}", input: sheet)
+}
+
+type BytesLost = Int where 0 <= it <= 100
 
 // The first pass may have had another batch, other deliveries, failed lookups and an early end.
 test "resuming from the program's own report prints what a fresh run does" (
-  disputes: Disputes,
+  cases: Cases,
+  is_in_first_batch: [Bool; 6],
   supplied: [Supplied; 2],
   has_outage: Bool,
   lost: BytesLost,
@@ -623,14 +651,18 @@ test "resuming from the program's own report prints what a fresh run does" (
     answer("/transactions/a;'-b/delivery", :missing)
     if has_outage { answer("/reason-codes/13.1", :forbidden) }
 
-    first_batch = disputes.filter(row => row.is_in_first_batch).reversed()
-    first = screen_with(first_batch, supplied[0]).stdout
+    var first_batch = List<Case>()
+    for i, row in reverse cases {
+      if is_in_first_batch[i] { first_batch.push(row) }
+    }
+
+    first = screen_cases(first_batch, supplied[0], :nothing).stdout
     write_file("report.csv", first.first_bytes(max(first.size - lost, report_header.size)))
 
     end_answer("/reason-codes/13.1")
-    fresh = screen_with(disputes, supplied[1])
+    fresh = screen_cases(cases, supplied[1], :nothing)
     expect fresh.exit_code == 0
-    expect screen_with(disputes, supplied[1], "--resume report.csv") == fresh
+    expect screen_cases(cases, supplied[1], :nothing, "--resume report.csv") == fresh
   })
 }
 
@@ -742,36 +774,6 @@ test "a second pass takes its kept cells from the batch, and not from the earlie
   })
 }
 
-table Note | written: Str            | shown: Str {
-  blank    | " "                     | ""
-  number   | " 007 "                 | "007"
-  comma    | `"Smith, ""Jo"""`       | `Smith, "Jo"`
-  lines    | "\"Called.\nNo reply\"" | "Called.\u{fffd}No reply"
-  formula  | "=1+1"                  | "'=1+1"
-}
-
-table Keeping | names: List<Text> {
-  nothing     | []
-  one         | ["case"]
-  both        | ["note", "case"]
-}
-
-data Case { id: Id, code: Code, filed: Filed, note: Note, follows_gap: Bool }
-type Cases = List<Case> where it.size <= 6
-
-// A row's case is its position in `cases`.
-fn screen_cases(cases: [Case], keeping: Keeping, arguments: Str = "") -> CommandResult {
-  var sheet = "case,{noted_header}\n"
-  for number, row in cases {
-    if row.follows_gap { sheet.add(",,,,\n\n") }
-    sheet.add("{number},{row.id.cell},{row.code.cell},{row.filed.cell},{row.note.written}\n")
-  }
-
-  write_file("deliveries.csv", deliveries_header + Supplied.later.rows)
-  keep = keeping.names.map(name => "--keep {name}").join(" ")
-  run_command("--rate 100 --deliveries deliveries.csv {keep} {arguments}", input: sheet)
-}
-
 test "keeping columns only adds each row's own cells, whatever its decision" (
   cases: Cases,
   has_outage: Bool,
@@ -780,10 +782,10 @@ test "keeping columns only adds each row's own cells, whatever its decision" (
     set_clock("2026-07-01T12:00:00Z")
     if has_outage { answer("/reason-codes/13.1", :forbidden) }
 
-    plain = screen_cases(cases, :nothing)
+    plain = screen_cases(cases, :later, :nothing)
     asked = requested_paths().sorted()
     Peers.requests.clear()
-    run = screen_cases(cases, :both)
+    run = screen_cases(cases, :later, :both)
     expect run.exit_code == plain.exit_code and run.stderr == plain.stderr
     expect requested_paths().sorted() == asked
 
@@ -801,10 +803,10 @@ test "resuming prints what a fresh run does, whichever columns either pass keeps
 ) {
   with_tool(() => {
     set_clock("2026-07-01T12:00:00Z")
-    write_file("report.csv", screen_cases(cases.reversed(), keeping[0]).stdout)
-    fresh = screen_cases(cases, keeping[1])
+    write_file("report.csv", screen_cases(cases.reversed(), :later, keeping[0]).stdout)
+    fresh = screen_cases(cases, :later, keeping[1])
     expect fresh.exit_code == 0
-    expect screen_cases(cases, keeping[1], "--resume report.csv") == fresh
+    expect screen_cases(cases, :later, keeping[1], "--resume report.csv") == fresh
   })
 }
 
