@@ -1,20 +1,24 @@
-// These tests run the real main against a fake acquirer, on a simulated network and clock.
+// These tests run the real main against a fake acquirer, on a simulated network and clock. This
+// file has the set-up and the main job, and scenes/ has a file for each other subject.
 import csv
+import time
 import server/scenarios {
   CommandResult, FakeResponse, PeerRequest, Peers, move_clock, peer_address, run_command, set_peer,
   start_command, wait, write_file,
 }
-import time
 import ./fake_acquirer { Answer }
 import ./samples { day, days_after }
 
 with scenarios
+with Peers = Server {}
+
+// ## The server
 
 // A scene's server has no say in its connections, and `answer` sets any Retry-After.
-type SceneAnswer = Answer
+pub type SceneAnswer = Answer
   where it is not :reset | :cut_in_headers | :cut_in_body | :stalled_in_body | :asks_to_wait
 
-data Script {
+pub data Script {
   path: Text,
   answer: SceneAnswer,
   delay: Duration = 0s,
@@ -31,11 +35,11 @@ fn Script.response(self, path: Str) -> FakeResponse {
   FakeResponse { status, headers, body, delay_ms: @delay.ms() }
 }
 
-shared type Server { requests: List<PeerRequest> = [], scripts: List<Script> = [] }
+pub shared type Server { pub requests: List<PeerRequest> = [], pub scripts: List<Script> = [] }
 
 fn path_of(request: PeerRequest) -> Text { "/" + request.route[1..].join("/") }
 
-Server is Peers {
+pub Server is Peers {
   fn respond(edit self, request: PeerRequest) -> FakeResponse {
     @requests.push(request)
     path = path_of(request)
@@ -46,8 +50,6 @@ Server is Peers {
     response
   }
 }
-
-with Peers = Server {}
 
 // Has the server give this answer for every path that begins with `path`, unless an earlier call
 // covers it. The rest get what fake_acquirer has.
@@ -66,20 +68,34 @@ fn end_answer(path: Str) { Peers.scripts.retain(script => script.path != path) }
 
 fn requested_paths() -> List<Text> { Peers.requests.map(path_of) }
 
-fn with_tool(scene: fn()) {
+// ## Running the program
+
+pub fn with_tool(scene: fn()) {
   variables: [Str] = ["ACQUIRER_URL={peer_address("acquirer")}"]
   scenarios.run(main, autostart: false, settings: variables, scene)
 }
 
-const batch_header = "transaction_id,reason_code,filing_date\n"
-const report_header = "transaction_id,reason_code,filing_date,decision,days,deadline,reason\n"
+fn set_clock(timestamp: Str) {
+  moment = time.parse(timestamp) else panic("a test's time is valid")
 
-fn screen(rows: Str, arguments: Str = "") -> CommandResult {
+  // The clock moves by whole milliseconds, and mustn't stop just short of a midnight.
+  move_clock(Duration.from_ms((moment - Clock.now()).micros().ceil_div(1000)))
+}
+
+pub const batch_header = "transaction_id,reason_code,filing_date\n"
+pub const noted_header = "transaction_id,reason_code,filing_date,note"
+pub const deliveries_header = "transaction_id,delivery_date\n"
+pub const report_header = "transaction_id,reason_code,filing_date,decision,days,deadline,reason\n"
+
+pub fn screen(rows: Str, arguments: Str = "") -> CommandResult {
   run_command("{arguments} --rate 100", input: "{batch_header}{rows}")
 }
 
-fn refusal(message: Str) -> CommandResult {
-  CommandResult { exit_code: 2, stderr: "screen-chargebacks: {message}\n" }
+fn filings_of(ids: Str) -> Text { ids.words().map(id => "{id},13.1,2026-04-14\n").join("") }
+
+// Each row of a report begins with its row of the batch.
+fn batch_rows_of(rows: Str) -> Text {
+  rows.lines().map(row => row.split(',').list()[..3].join(",")).join("\n")
 }
 
 const sample_report = """
@@ -94,12 +110,9 @@ const sample_report = """
   t2,10.4,2026-01-31,held,,,filed before the transaction date
   """
 
-// Each row of a report begins with its row of the batch.
-fn batch_rows_of(rows: Str) -> Text {
-  rows.lines().map(row => row.split(',').list()[..3].join(",")).join("\n")
-}
+pub fn sample_rows() -> Text { batch_rows_of(sample_report) }
 
-fn sample_rows() -> Text { batch_rows_of(sample_report) }
+// ## Listing a batch
 
 test "each chargeback is listed with its decision, from a file or from standard input" {
   with_tool(() => {
@@ -110,6 +123,45 @@ test "each chargeback is listed with its decision, from a file or from standard 
     expect screen("") == CommandResult { stdout: report_header }
   })
 }
+
+test "a real note may span lines" {
+  with_tool(() => {
+    note = "\"Called twice.\nNo reply, so filed.\""
+    sheet = each(
+      "{noted_header}\nt1,13.1,2026-03-20,{note}\nt2,13.1,2026-04-15,\n",
+      "note,{batch_header}{note},t1,13.1,2026-03-20\n,t2,13.1,2026-04-15\n",
+    )
+    expect run_command("--rate 20", input: sheet) == CommandResult {
+      stdout: report_header
+        + "t1,13.1,2026-03-20,accepted,,,\n"
+        + "t2,13.1,2026-04-15,rejected,31,2026-04-14,late from the delivery on 2026-03-15\n",
+    }
+  })
+}
+
+test "a row of spaces is skipped, in the batch and in the deliveries" {
+  with_tool(() => {
+    answer("/transactions/t3/delivery", :missing)
+    write_file("d.csv", "{deliveries_header}\" \", \nt3,2026-03-15\n")
+    expect screen("t1,13.1,2026-04-14\n, ,\nt3,13.1,2026-04-14\n", "--deliveries d.csv")
+      == CommandResult {
+        stdout: report_header
+          + "t1,13.1,2026-04-14,accepted,,,\n"
+          + "t3,13.1,2026-04-14,accepted,,,supplied delivery 2026-03-15\n",
+      }
+  })
+}
+
+test "the run stops if nobody reads the report" {
+  with_tool(() => {
+    write_file("batch.csv", "{batch_header}{sample_rows()}")
+    process = start_command("--rate 100 batch.csv")
+    process.close_output()
+    expect process.wait_for_exit(1m) == 3 and Peers.requests.is_empty()
+  })
+}
+
+// ## Failed lookups
 
 test "a failed lookup holds its chargeback, and the rest are screened" {
   with_tool(() => {
@@ -122,6 +174,20 @@ test "a failed lookup holds its chargeback, and the rest are screened" {
         + "t2,13.1,2026-04-14,accepted,,,\n",
       stderr: "screen-chargebacks: 1 of 2 held because a lookup failed\n",
     }
+  })
+}
+
+test "once a record has failed, the other only gets a first try, and doesn't change the reason" {
+  with_tool(() => {
+    (forbidden, other) = each(("authorization", "delivery"), ("delivery", "authorization"))
+    answer("/transactions/t1/{forbidden}", :forbidden)
+    answer("/transactions/t1/{other}", each(Answer.silent, :bad_gateway), retry_after: 3600)
+    run = run_command("--rate {each(100, 2, 1)}", input: batch_header + filings_of("t1"))
+    paths = requested_paths()
+    at = paths.find("/transactions/t1/{forbidden}") else panic("each record is asked for")
+    expect paths[at + 1..].size == if paths[..at].has("/transactions/t1/{other}") { 0 } else { 1 }
+    expect run.exit_code == 1 and Clock.now() - Peers.requests[at].at < 15s
+    expect run.stdout.ends_with(",can't get the {forbidden} record: the peer refused it: 403\n")
   })
 }
 
@@ -177,29 +243,6 @@ test "the token isn't sent to another machine without https" {
   })
 }
 
-test "nothing is screened if the batch or a setting is wrong" {
-  with_tool(() => {
-    expect screen("t1,10.4,2026-03-02\nt2,10.4,soon")
-      == refusal("the batch is invalid: filing_date: must be a date, such as 2026-01-02, on line 3")
-    write_file("binary", [u8(0xff)])
-    expect screen("", "binary") == refusal("the batch isn't UTF-8")
-    expect screen("", "missing.csv") == refusal(`"missing.csv": no such file or folder`)
-    expect screen("", "ACQUIRER_URL=") == refusal("ACQUIRER_URL isn't set")
-    expect screen("", "--cache-size lots")
-      == refusal("--cache-size must be a size, such as 512K or 16M")
-    expect Peers.requests.is_empty()
-  })
-}
-
-test "the run stops if nobody reads the report" {
-  with_tool(() => {
-    write_file("batch.csv", "{batch_header}{sample_rows()}")
-    process = start_command("--rate 100 batch.csv")
-    process.close_output()
-    expect process.wait_for_exit(1m) == 3 and Peers.requests.is_empty()
-  })
-}
-
 test "runs that follow each other stay under the rate together" {
   with_tool(() => {
     for _ in 0..4 {
@@ -224,20 +267,7 @@ test "a request counts toward the rate until a period after it's answered" {
   })
 }
 
-test "the rate has to be given, and to allow a request" {
-  with_tool(() => {
-    (arguments, option) = each(
-      ("", "--rate"),
-      ("--per 1m", "--rate"),
-      ("--rate 0", "--rate"),
-      ("--rate 2.5", "--rate"),
-      ("--rate 10 --per 0s", "--per"),
-    )
-    run = run_command(arguments, input: "{batch_header}t1,13.1,2026-04-14\n")
-    expect run.exit_code == 2 and run.stdout == "" and run.stderr.contains(option)
-    expect Peers.requests.is_empty()
-  })
-}
+// ## The cache
 
 test "the cache saves requests, and changes no decision" {
   with_tool(() => {
@@ -259,65 +289,7 @@ test "the cache has no more room than --cache-size gives it" {
   })
 }
 
-// ## Rows that span lines
-
-const noted_header = "transaction_id,reason_code,filing_date,note"
-
-test "a batch is refused if two stray quotes would hide chargebacks" {
-  with_tool(() => {
-    (sheet, line) = each(
-      (
-        "{noted_header}\nt1,13.1,2026-03-20,\"box was empty\nt2,13.1,2026-04-15,no reply\n"
-          + "t3,13.1,2026-03-20,screen is 15\"\n",
-        2,
-      ),
-      (
-        "{noted_header}\r\nt1,13.1, 2026-03-20 , \"box was empty\r\n"
-          + "t2,13.1, 2026-04-15 ,screen is 15\"\r\n",
-        2,
-      ),
-      (
-        "{noted_header}\nt1,13.1,2026-03-20,\"Called twice.\nNo reply.\"\n"
-          + "t2,13.1,2026-04-15,\"\nt3,13.1,2026-03-20,\"\n",
-        4,
-      ),
-      (
-        "note,{batch_header}\"box was empty,t1,13.1,2026-03-20\n"
-          + "screen is 15\",t2,13.1,2026-04-15\n",
-        2,
-      ),
-    )
-    expect run_command("--rate 20", input: sheet) == refusal(
-      "the batch is invalid: a quote may be stray, since several lines look like chargebacks"
-        + " in the row that begins on line {line}"
-    )
-    expect Peers.requests.is_empty()
-  })
-}
-
-test "a real note may span lines" {
-  with_tool(() => {
-    note = "\"Called twice.\nNo reply, so filed.\""
-    sheet = each(
-      "{noted_header}\nt1,13.1,2026-03-20,{note}\nt2,13.1,2026-04-15,\n",
-      "note,{batch_header}{note},t1,13.1,2026-03-20\n,t2,13.1,2026-04-15\n",
-    )
-    expect run_command("--rate 20", input: sheet) == CommandResult {
-      stdout: report_header
-        + "t1,13.1,2026-03-20,accepted,,,\n"
-        + "t2,13.1,2026-04-15,rejected,31,2026-04-14,late from the delivery on 2026-03-15\n",
-    }
-  })
-}
-
 // ## Filing dates in the future
-
-fn set_clock(timestamp: Str) {
-  moment = time.parse(timestamp) else panic("a test's time is valid")
-
-  // The clock moves by whole milliseconds, and mustn't stop just short of a midnight.
-  move_clock(Duration.from_ms((moment - Clock.now()).micros().ceil_div(1000)))
-}
 
 const rows_around_tomorrow = "t1,13.1,2026-04-14\nt2,13.1,2026-04-15\nt3,99,2062-03-20"
 
@@ -409,39 +381,6 @@ test "after five timeouts in a row, the rest are held without a request" {
 
 // ## Supplied deliveries
 
-const deliveries_header = "transaction_id,delivery_date\n"
-
-test "nothing is screened if the deliveries are invalid, whatever ACQUIRER_URL is" {
-  with_tool(() => {
-    (sheet, problem) = each(
-      (
-        "delivery_date,carrier,transaction_id\n2026-03-15,post,t1\nat sale,,t2\n"
-          + " 2026-03-15 ,post,t1\n2026-03-16,post,t1\n",
-        "differs from an earlier one for the same transaction, on line 5",
-      ),
-      (
-        "{deliveries_header}t1,2026-03-15\nt2,2062-03-15\n",
-        "can't be later than tomorrow, on line 3",
-      ),
-    )
-    write_file("deliveries.csv", sheet)
-    expect screen("t1,13.1,2026-04-15", "{each("", "ACQUIRER_URL=")} --deliveries deliveries.csv")
-      == refusal("the --deliveries file is invalid: delivery_date: {problem}")
-    expect Peers.requests.is_empty()
-  })
-}
-
-test "nothing is screened if the deliveries can't be read" {
-  with_tool(() => {
-    expect screen(sample_rows(), "--deliveries missing.csv")
-      == refusal(`--deliveries: "missing.csv": no such file or folder`)
-    write_file("binary", concat([deliveries_header, "t", [u8(0xff)], ",at sale\n"]))
-    expect screen(sample_rows(), "--deliveries binary")
-      == refusal("the --deliveries file is invalid: the data isn't valid UTF-8, on line 2")
-    expect Peers.requests.is_empty()
-  })
-}
-
 const sample_deliveries = """
   transaction_id,delivery_date
   t1,2026-04-01
@@ -483,24 +422,6 @@ test "a supplied date is used just where the acquirer answers 404, cached or not
 }
 
 // ## Resuming
-
-test "nothing is screened if the earlier report is invalid or can't be read" {
-  with_tool(() => {
-    arguments = "{each("", "ACQUIRER_URL=")} --resume report.csv"
-    expect screen("t1,13.1,2026-04-15", arguments)
-      == refusal(`--resume: "report.csv": no such file or folder`)
-
-    write_file(
-      "report.csv",
-      "{report_header}t2,13.1,2026-03-20,accepted,,,\nt3,{late_filing}\n"
-        + "t1,13.1,2026-04-15,rejected,13,2026-04-14,late from the delivery on 2026-03-15\n",
-    )
-    expect screen("t1,13.1,2026-04-15", arguments) == refusal(
-      "the --resume file is invalid: days: doesn't match the rejection's dates, on line 4"
-    )
-    expect Peers.requests.is_empty()
-  })
-}
 
 const late_filing = "13.1,2026-04-15,rejected,31,2026-04-14,late from the delivery on 2026-03-15"
 
@@ -670,41 +591,6 @@ test "resuming from the program's own report prints what a fresh run does" (
 
 fn header_with(names: Str) -> Text { report_header.replace("\n", ",{names}\n") }
 
-test "nothing is screened if a name to keep is wrong, whatever ACQUIRER_URL is" {
-  with_tool(() => {
-    (arguments, sheet, message) = each(
-      (
-        "--keep merchant",
-        "transaction_id,reason_code,filing_date,Merchant\nt1,13.1,2026-04-15,Acme\n",
-        `--keep "merchant": the batch has no column with this name`,
-      ),
-      (
-        "--keep case --keep note",
-        "note,transaction_id,reason_code,filing_date,case, note \nx,t1,13.1,2026-04-15,007,y\n",
-        `--keep "note": the batch has more than one column with this name`,
-      ),
-      (
-        "--keep reason",
-        "transaction_id,reason_code,filing_date,reason\nt1,13.1,2026-04-15,goods not received\n",
-        `--keep "reason": the report already has a column with this name`,
-      ),
-      (
-        "--keep amount --keep case --keep amount",
-        "transaction_id,reason_code,filing_date,case,amount\nt1,13.1,2026-04-15,007,12.50\n",
-        `--keep "amount": this name is given twice`,
-      ),
-      (
-        "--keep=",
-        "transaction_id,reason_code,filing_date,\nt1,13.1,2026-04-15,x\n",
-        `--keep "": a name can't be blank`,
-      ),
-    )
-    expect run_command("{each("", "ACQUIRER_URL=")} --rate 20 {arguments}", input: sheet)
-      == refusal(message)
-    expect Peers.requests.is_empty()
-  })
-}
-
 const batch_with_cases = """
   case,transaction_id, merchant ,reason_code,filing_date,amount,note
   007,t1,Acme,13.1,2026-04-14,12.50,x
@@ -837,66 +723,7 @@ test "an impossible delivery date holds a chargeback, even if another date is su
   })
 }
 
-// ## Options that are given twice
-
-test "a second file of deliveries, or a second report, is refused" {
-  with_tool(() => {
-    write_file("a.csv", "{deliveries_header}t3,2026-03-15\n")
-    write_file("b.csv", "{deliveries_header}t3,2026-02-02\n")
-    write_file("first.csv", "{report_header}t1,13.1,2026-04-14,accepted,,,\n")
-    (arguments, row, option) = each(
-      ("--rate 20 --deliveries a.csv --deliveries b.csv", "t3,13.1,2026-04-14", "--deliveries"),
-      ("--resume first.csv --rate 20 --resume=first.csv", "t1,13.1,2026-04-14", "--resume"),
-    )
-    run = run_command("{each("", "ACQUIRER_URL=")} {arguments}", input: "{batch_header}{row}\n")
-    expect run.exit_code == 2 and run.stdout == "" and run.stderr.contains(option)
-    expect Peers.requests.is_empty()
-  })
-}
-
-table Option | name_and_value: (Str, Str) | is_file: Bool {
-  deliveries | ("--deliveries", "a.csv")  | true
-  resume     | ("--resume", "first.csv")  | true
-  rate       | ("--rate", "20")           | false
-  per        | ("--per", "2s")            | false
-  cache_size | ("--cache-size", "1M")     | false
-}
-
-data Use { option: Option, is_joined: Bool }
-type Uses = List<Use> where it.size <= 5
-
-// The batch's file and its kept column are named like options, but aren't any.
-test "every file that's named is used, or the run is refused" (uses: Uses) {
-  with_tool(() => {
-    write_file("a.csv", "{deliveries_header}unsent,2026-03-15\n")
-    write_file("first.csv", "{report_header}unknown,13.1,2026-04-14,accepted,,,\n")
-    write_file(
-      "--resume",
-      "--deliveries,{batch_header},unsent,13.1,2026-04-14\n,unknown,13.1,2026-04-14",
-    )
-    words = uses.map(use => {
-      (name, value) = use.option.name_and_value
-      "{name}{if use.is_joined { "=" } else { " " }}{value}"
-    })
-
-    run = run_command("--rate 100 --keep=--deliveries {words.join(" ")} -- --resume")
-    repeated = Option.all.filter(option => {
-      option.is_file and uses.count(use => use.option == option) > 1
-    })
-
-    if repeated.is_empty() {
-      expect run.exit_code == 0
-      expect run.stdout.count("accepted") == uses.count(use => use.option.is_file)
-    } else {
-      expect run.exit_code == 2 and run.stdout == "" and Peers.requests.is_empty()
-      expect repeated.any(option => run.stderr.contains(option.name_and_value.0))
-    }
-  })
-}
-
 // ## A second pass over rows that timed out
-
-fn filings_of(ids: Str) -> Text { ids.words().map(id => "{id},13.1,2026-04-14\n").join("") }
 
 // Returns the ids of the rows that end in this way.
 fn ids_ending(run: CommandResult, ending: Str) -> Text {
@@ -984,56 +811,10 @@ test "the exit code is 3 just if the server answered 401, whatever it did with o
   })
 }
 
-test "once a record has failed, the other only gets a first try, and doesn't change the reason" {
-  with_tool(() => {
-    (forbidden, other) = each(("authorization", "delivery"), ("delivery", "authorization"))
-    answer("/transactions/t1/{forbidden}", :forbidden)
-    answer("/transactions/t1/{other}", each(Answer.silent, :bad_gateway), retry_after: 3600)
-    run = run_command("--rate {each(100, 2, 1)}", input: batch_header + filings_of("t1"))
-    paths = requested_paths()
-    at = paths.find("/transactions/t1/{forbidden}") else panic("each record is asked for")
-    expect paths[at + 1..].size == if paths[..at].has("/transactions/t1/{other}") { 0 } else { 1 }
-    expect run.exit_code == 1 and Clock.now() - Peers.requests[at].at < 15s
-    expect run.stdout.ends_with(",can't get the {forbidden} record: the peer refused it: 403\n")
-  })
-}
-
 test "a record that's still waiting for its turn isn't asked for after a 401" {
   with_tool(() => {
     answer("/transactions/", :unauthorized, is_once: true)
     expect run_command("--rate 1", input: batch_header + filings_of("t1")).exit_code == 3
     expect Peers.requests.size == 2
-  })
-}
-
-// ## Blank rows
-
-test "a row of spaces is skipped, in the batch and in the deliveries" {
-  with_tool(() => {
-    answer("/transactions/t3/delivery", :missing)
-    write_file("d.csv", "{deliveries_header}\" \", \nt3,2026-03-15\n")
-    expect screen("t1,13.1,2026-04-14\n, ,\nt3,13.1,2026-04-14\n", "--deliveries d.csv")
-      == CommandResult {
-        stdout: report_header
-          + "t1,13.1,2026-04-14,accepted,,,\n"
-          + "t3,13.1,2026-04-14,accepted,,,supplied delivery 2026-03-15\n",
-      }
-  })
-}
-
-test "a fault after blank rows is reported on its own line" {
-  with_tool(() => {
-    sheet = "{noted_header}\nt1,13.1,2026-04-14,x\n, ,,\n\" \",\t,\"\", \n, , ,called twice\n"
-    expect run_command("--rate 20", input: sheet)
-      == refusal("the batch is invalid: transaction_id: can't be blank, on line 5")
-
-    write_file(
-      "d.csv",
-      "transaction_id,delivery_date\r\n, \r\nt3,2026-03-15\r\n \t, \r\nt3,2026-03-16\r\n",
-    )
-    expect screen("t3,13.1,2026-04-14\n", "--deliveries d.csv") == refusal(
-      "the --deliveries file is invalid: delivery_date: differs from an earlier one"
-        + " for the same transaction, on line 5"
-    )
   })
 }
