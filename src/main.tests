@@ -53,7 +53,7 @@ pub Server is Peers {
 
 // Has the server give this answer for every path that begins with `path`, unless an earlier call
 // covers it. The rest get what fake_acquirer has.
-fn answer(
+pub fn answer(
   path: Str,
   given: SceneAnswer,
   delay: Duration = 0s,
@@ -66,7 +66,7 @@ fn answer(
 // Takes back what `answer` said of this path.
 fn end_answer(path: Str) { Peers.scripts.retain(script => script.path != path) }
 
-fn requested_paths() -> List<Text> { Peers.requests.map(path_of) }
+pub fn requested_paths() -> List<Text> { Peers.requests.map(path_of) }
 
 // ## Running the program
 
@@ -91,7 +91,7 @@ pub fn screen(rows: Str, arguments: Str = "") -> CommandResult {
   run_command("{arguments} --rate 100", input: "{batch_header}{rows}")
 }
 
-fn filings_of(ids: Str) -> Text { ids.words().map(id => "{id},13.1,2026-04-14\n").join("") }
+pub fn filings_of(ids: Str) -> Text { ids.words().map(id => "{id},13.1,2026-04-14\n").join("") }
 
 // Each row of a report begins with its row of the batch.
 fn batch_rows_of(rows: Str) -> Text {
@@ -214,56 +214,6 @@ test "whatever fails, each chargeback gets its right decision or is held" {
       expect rows.size == sample_report.lines().size
       expect run.exit_code == if run.stdout.contains("can't get the ") { 1 } else { 0 }
     }
-  })
-}
-
-test "the token is sent, and the run stops if it's refused" {
-  with_tool(() => {
-    expect screen("t1,10.4,2026-03-02", "ACQUIRER_TOKEN=placeholder").exit_code == 0
-    expect Peers.requests.map(request => request.header("authorization") else "none")
-      == List.filled(3, "Bearer placeholder")
-
-    answer("/", :unauthorized)
-    expect screen(sample_rows()) == CommandResult {
-      exit_code: 3,
-      stdout: report_header,
-      stderr: "screen-chargebacks: the report is incomplete: the acquirer needs a valid ACQUIRER_TOKEN\n",
-    }
-  })
-}
-
-test "the token isn't sent to another machine without https" {
-  with_tool(() => {
-    run = screen(
-      "t1,10.4,2026-03-02",
-      "ACQUIRER_URL=http://acquirer.example ACQUIRER_TOKEN=placeholder",
-    )
-    expect run.exit_code == 2 and run.stdout == "" and not run.stderr.contains("placeholder")
-    expect run.stderr.contains("a secret can only be sent to an https address or to this machine")
-  })
-}
-
-test "runs that follow each other stay under the rate together" {
-  with_tool(() => {
-    for _ in 0..4 {
-      run = run_command("--rate 4 --per 1m", input: "{batch_header}t1,10.4,2026-03-02")
-      expect run.exit_code == 0
-    }
-
-    times = Peers.requests.map(request => request.at)
-    expect times.size == 12
-    for i in 4..times.size { expect 1m < times[i] - times[i - 4] < 70s }
-  })
-}
-
-// The program can't tell a slow answer from a request that was slow to arrive.
-test "a request counts toward the rate until a period after it's answered" {
-  with_tool(() => {
-    answer("/", :healthy, delay: 5s)
-    expect run_command("--rate 1", input: "{batch_header}t1,10.4,2026-03-02").exit_code == 0
-    times = Peers.requests.map(request => request.at)
-    expect times.size == 3
-    for i in 1..times.size { expect 6s <= times[i] - times[i - 1] < 6200ms }
   })
 }
 
@@ -772,49 +722,5 @@ test "a second pass still gives up after five new timeouts" {
     expect ids_ending(run, not_looked_up) == "n4"
     expect not requested_paths().any(path => path.contains("/n4/"))
     expect run.exit_code == 1
-  })
-}
-
-// ## A refused token
-
-const token_refusal =
-  "screen-chargebacks: the report is incomplete:" + " the acquirer needs a valid ACQUIRER_TOKEN\n"
-
-// At the lowest rates, the second record is still waiting for its turn when the first one fails.
-test "a 401 for one record stops the run after a 403 for the other" {
-  with_tool(() => {
-    (forbidden, refused) = each(("authorization", "delivery"), ("delivery", "authorization"))
-    answer("/transactions/t1/{forbidden}", :forbidden)
-    answer("/transactions/t1/{refused}", :unauthorized, delay: 300ms)
-    expect run_command("--rate {each(100, 20, 2, 1)}", input: batch_header + filings_of("t1 t2"))
-      == CommandResult { exit_code: 3, stdout: report_header, stderr: token_refusal }
-    expect not requested_paths().any(path => path.contains("t2"))
-  })
-}
-
-type Tenths = Int where 0 <= it <= 30
-type LowRate = Int where 1 <= it <= 30
-
-// The rule is answered, and then these are the answers to the next requests, whatever they're for.
-test "the exit code is 3 just if the server answered 401, whatever it did with other requests" (
-  answers: [(SceneAnswer, Tenths); 6],
-  rate: LowRate,
-) {
-  with_tool(() => {
-    for (given, tenths) in answers {
-      answer("/transactions/", given, delay: tenths * 100ms, is_once: true)
-    }
-
-    run = run_command("--rate {rate}", input: batch_header + filings_of("t1 t2 unknown"))
-    used = answers.first_items(Peers.requests.size - 1)
-    expect (run.exit_code == 3) == used.any(((given, _)) => given is :unauthorized)
-  })
-}
-
-test "a record that's still waiting for its turn isn't asked for after a 401" {
-  with_tool(() => {
-    answer("/transactions/", :unauthorized, is_once: true)
-    expect run_command("--rate 1", input: batch_header + filings_of("t1")).exit_code == 3
-    expect Peers.requests.size == 2
   })
 }
