@@ -4,10 +4,9 @@ import csv
 import time
 import server/scenarios {
   CommandResult, FakeResponse, PeerRequest, Peers, move_clock, peer_address, run_command, set_peer,
-  start_command, wait, write_file,
+  start_command, write_file,
 }
 import ./fake_acquirer { Answer }
-import ./samples { day, days_after }
 
 with scenarios
 with Peers = Server {}
@@ -64,7 +63,7 @@ pub fn answer(
 }
 
 // Takes back what `answer` said of this path.
-fn end_answer(path: Str) { Peers.scripts.retain(script => script.path != path) }
+pub fn end_answer(path: Str) { Peers.scripts.retain(script => script.path != path) }
 
 pub fn requested_paths() -> List<Text> { Peers.requests.map(path_of) }
 
@@ -75,7 +74,7 @@ pub fn with_tool(scene: fn()) {
   scenarios.run(main, autostart: false, settings: variables, scene)
 }
 
-fn set_clock(timestamp: Str) {
+pub fn set_clock(timestamp: Str) {
   moment = time.parse(timestamp) else panic("a test's time is valid")
 
   // The clock moves by whole milliseconds, and mustn't stop just short of a midnight.
@@ -94,7 +93,7 @@ pub fn screen(rows: Str, arguments: Str = "") -> CommandResult {
 pub fn filings_of(ids: Str) -> Text { ids.words().map(id => "{id},13.1,2026-04-14\n").join("") }
 
 // Each row of a report begins with its row of the batch.
-fn batch_rows_of(rows: Str) -> Text {
+pub fn batch_rows_of(rows: Str) -> Text {
   rows.lines().map(row => row.split(',').list()[..3].join(",")).join("\n")
 }
 
@@ -239,96 +238,6 @@ test "the cache has no more room than --cache-size gives it" {
   })
 }
 
-// ## Filing dates in the future
-
-const rows_around_tomorrow = "t1,13.1,2026-04-14\nt2,13.1,2026-04-15\nt3,99,2062-03-20"
-
-test "a chargeback that's dated later than tomorrow is held, and needs no request" {
-  with_tool(() => {
-    set_clock("2026-04-13T23:59:00Z")
-    expect screen(rows_around_tomorrow) == CommandResult {
-      stdout: report_header
-        + "t1,13.1,2026-04-14,accepted,,,\n"
-        + "t2,13.1,2026-04-15,held,,,filed in the future\n"
-        + "t3,99,2062-03-20,held,,,filed in the future\n",
-    }
-
-    expect requested_paths().sorted()
-      == ["/reason-codes/13.1", "/transactions/t1/authorization", "/transactions/t1/delivery"]
-
-    wait(2m)
-    expect screen(rows_around_tomorrow).stdout.lines()[2]
-      == "t2,13.1,2026-04-15,rejected,31,2026-04-14,late from the delivery on 2026-03-15"
-  })
-}
-
-test "the date is the one when the run starts, even if the batch comes after midnight" {
-  with_tool(() => {
-    set_clock("2026-04-13T23:59:00Z")
-    process = start_command("--rate 100")
-    wait(2m)
-    process.type_text("{batch_header}t2,13.1,2026-04-15\n")
-    process.close_input()
-    expect process.wait_for_exit(1m) == 0
-    expect process.stdout() == "{report_header}t2,13.1,2026-04-15,held,,,filed in the future\n"
-  })
-}
-
-type MinuteOfDay = Int where 0 <= it < 1440
-type DaysAhead = Int where -3 <= it <= 20_000
-data Filing { days_ahead: DaysAhead, has_rule: Bool }
-type Filings = List<Filing> where it.size <= 4
-
-test "a row is held as filed in the future, with no request, just if it's dated after tomorrow" (
-  minute: MinuteOfDay,
-  filings: Filings,
-) {
-  with_tool(() => {
-    set_clock("2026-12-31T{(minute / 60).zero_pad(2)}:{(minute % 60).zero_pad(2)}:00Z")
-    rows = List.filled_by(filings.size, i => {
-      date = days_after(day("2026-12-31"), filings[i].days_ahead)
-      "t{i},{if filings[i].has_rule { "13.1" } else { "99" }},{date}"
-    })
-
-    run = screen(rows.join("\n"))
-    listed = run.stdout.lines()
-    expect run.exit_code == 0 and listed.size == 1 + rows.size
-    for i, filing in filings {
-      is_future = filing.days_ahead > 1
-      expect (listed[1 + i] == "{rows[i]},held,,,filed in the future") == is_future
-      expect requested_paths().has("/transactions/t{i}/delivery")
-        == (filing.has_rule and not is_future)
-    }
-
-    expect Peers.requests.is_empty() == filings.all(filing => filing.days_ahead > 1)
-  })
-}
-
-// ## A server that stops answering
-
-const not_looked_up = `held,,,"not looked up, because the acquirer stopped answering"`
-
-test "after five timeouts in a row, the rest are held without a request" {
-  with_tool(() => {
-    answer("/transactions/t5/", :healthy)
-    answer("/transactions/", :silent)
-    rows = List.filled_by(12, i => "t{i + 1},13.1,2026-03-20")
-    run = screen(rows.join("\n"))
-    listed = run.stdout.lines()
-    expect listed.size == 13
-    for number in [1, 2, 3, 4, 6, 7, 8, 9, 10] {
-      expect listed[number].starts_with("{rows[number - 1]},held,,,can't get the ")
-      expect listed[number].ends_with(" record: no response arrived in time")
-    }
-
-    expect listed[5] == "{rows[4]},accepted,,,"
-    expect listed[11..] == ["{rows[10]},{not_looked_up}", "{rows[11]},{not_looked_up}"]
-    expect not requested_paths().any(path => path.contains("t11") or path.contains("t12"))
-    expect run.exit_code == 1
-    expect run.stderr.ends_with("screen-chargebacks: 11 of 12 held because a lookup failed\n")
-  })
-}
-
 // ## Supplied deliveries
 
 const sample_deliveries = """
@@ -424,24 +333,6 @@ test "a decision that used a supplied date is made again, on what's supplied now
       }
 
     expect not requested_paths().any(path => path.contains("t1"))
-  })
-}
-
-test "a carried row leaves the count of timeouts alone, and is carried even after giving up" {
-  with_tool(() => {
-    answer("/", :silent)
-    rows = List.filled_by(14, i => "t{i + 1},13.1,2026-03-20")
-    carried = List.filled_by(7, i => "{rows[2 * i]},accepted,,,")
-    write_file("report.csv", "{report_header}{carried.join("\n")}\n")
-    run = screen(rows.join("\n"), "--resume report.csv")
-    timed_out = "held,,,can't get the rule: no response arrived in time"
-    expected = List.filled_by(7, i => {
-      "{carried[i]}\n{rows[2 * i + 1]},{if i < 5 { timed_out } else { not_looked_up }}\n"
-    })
-
-    expect run.stdout == report_header + expected.join("")
-    expect run.exit_code == 1
-    expect run.stderr.ends_with("screen-chargebacks: 7 of 14 held because a lookup failed\n")
   })
 }
 
@@ -643,84 +534,5 @@ test "resuming prints what a fresh run does, whichever columns either pass keeps
     fresh = screen_cases(cases, :later, keeping[1])
     expect fresh.exit_code == 0
     expect screen_cases(cases, :later, keeping[1], "--resume report.csv") == fresh
-  })
-}
-
-// ## Impossible delivery dates
-
-const report_on_impossible_dates = """
-  delivered-0001-01-01,13.1,2026-03-20,held,,,delivery is dated before the transaction
-  delivered-0001-01-01,12.5,2026-03-20,rejected,47,2026-03-03,late from the transaction on 2026-02-01
-  delivered-2026-01-31,13.1,2026-03-02,accepted,,,
-  delivered-2026-01-31,13.1,2026-03-20,held,,,delivery is dated before the transaction
-  delivered-9999-12-31,13.1,2026-02-20,held,,,delivery is dated in the future
-  delivered-9999-12-31,13.1,2026-01-20,held,,,filed before the transaction date
-  delivered-9999-12-31,12.5,2026-02-20,accepted,,,
-  delivered-2026-07-02,13.1,2026-06-30,accepted,,,
-  delivered-2026-07-03,13.1,2026-06-30,held,,,delivery is dated in the future
-  """
-
-test "an impossible delivery date holds a chargeback, even if another date is supplied" {
-  with_tool(() => {
-    set_clock("2026-07-01T12:00:00Z")
-    write_file(
-      "deliveries.csv",
-      deliveries_header + "delivered-0001-01-01,2026-03-15\ndelivered-9999-12-31,2026-03-15\n",
-    )
-    arguments = each("", "--deliveries deliveries.csv")
-    expect screen(batch_rows_of(report_on_impossible_dates), arguments)
-      == CommandResult { stdout: "{report_header}{report_on_impossible_dates}\n" }
-  })
-}
-
-// ## A second pass over rows that timed out
-
-// Returns the ids of the rows that end in this way.
-fn ids_ending(run: CommandResult, ending: Str) -> Text {
-  run.stdout.lines().filter(row => row.ends_with(ending)).map(row => row.cut(',').0).join(" ")
-}
-
-const scattered_ids = "h1 g1 h2 g2 h3 g3 h4 g4 h5 g5 t1 t3"
-const no_response = " record: no response arrived in time"
-
-// The server never answers for h1 to h5, and has a passing fault for t1.
-fn make_first_pass() {
-  answer("/transactions/t3/delivery", :missing)
-  answer("/transactions/h", :silent)
-  answer("/transactions/t1/", :unavailable)
-  first = screen(filings_of(scattered_ids))
-  expect ids_ending(first, no_response) == "h1 h2 h3 h4 h5"
-  expect ids_ending(first, "503") == "t1" and ids_ending(first, "no delivery record") == "t3"
-
-  write_file("first.csv", first.stdout)
-  end_answer("/transactions/t1/")
-  Peers.requests.clear()
-}
-
-test "a second pass gets past five rows that time out again" {
-  with_tool(() => {
-    make_first_pass()
-    write_file("deliveries.csv", "{deliveries_header}t3,2026-03-15\n")
-    run = screen(filings_of(scattered_ids), "--resume first.csv --deliveries deliveries.csv")
-    expect ids_ending(run, no_response) == "h1 h2 h3 h4 h5"
-    expect ids_ending(run, "accepted,,,") == "g1 g2 g3 g4 g5 t1"
-    expect ids_ending(run, "accepted,,,supplied delivery 2026-03-15") == "t3"
-    expect not requested_paths().any(path => path.contains("/g"))
-    expect run.exit_code == 1
-    expect run.stderr.ends_with("screen-chargebacks: 5 of 12 held because a lookup failed\n")
-  })
-}
-
-test "a second pass still gives up after five new timeouts" {
-  with_tool(() => {
-    make_first_pass()
-    end_answer("/transactions/t3/delivery")
-    answer("/transactions/", :silent)
-    run = screen(filings_of("{scattered_ids} n1 n2 n3 n4"), "--resume first.csv")
-    expect ids_ending(run, no_response) == "h1 h2 h3 h4 h5 t1 t3 n1 n2 n3"
-    expect ids_ending(run, "accepted,,,") == "g1 g2 g3 g4 g5"
-    expect ids_ending(run, not_looked_up) == "n4"
-    expect not requested_paths().any(path => path.contains("/n4/"))
-    expect run.exit_code == 1
   })
 }
