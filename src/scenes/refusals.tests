@@ -167,6 +167,25 @@ test "a batch is refused if two stray quotes would hide chargebacks" {
   })
 }
 
+test "a line of spaces isn't a blank row, and nor is one above the header" {
+  with_tool(() => {
+    expect screen("t1,13.1,2026-04-15\n\n , ,\n   \nt2,13.1,2026-04-15\n") == refusal(
+      "the batch is invalid: a row has a different number of cells than the header, on line 5"
+    )
+    expect run_command("--rate 20", input: " , , \n{batch_header}t1,13.1,2026-04-15\n") == refusal(
+      "the batch is invalid: transaction_id: there's no column with this name"
+        + " (no field matches ' ' or ' ' or ' '), on line 1"
+    )
+  })
+}
+
+test "an invalid row is reported before a column to keep that the batch lacks" {
+  with_tool(() => {
+    expect screen("t1,13.1,2026-04-15\nt2,13.1,03/04/2026\n", "--keep case")
+      == refusal("the batch is invalid: filing_date: must be a date, such as 2026-01-02, on line 3")
+  })
+}
+
 test "a fault after blank rows is reported on its own line" {
   with_tool(() => {
     sheet = "{noted_header}\nt1,13.1,2026-04-14,x\n, ,,\n\" \",\t,\"\", \n, , ,called twice\n"
@@ -198,11 +217,28 @@ test "nothing is screened if the deliveries are invalid, whatever ACQUIRER_URL i
         "{deliveries_header}t1,2026-03-15\nt2,2062-03-15\n",
         "can't be later than tomorrow, on line 3",
       ),
+      (
+        "{deliveries_header}t1,2026-02-01\nt1,2026-02-01 00:00:00\nt1,at sale\n",
+        "differs from an earlier one for the same transaction, on line 4",
+      ),
     )
     write_file("deliveries.csv", sheet)
     expect screen("t1,13.1,2026-04-15", "{each("", "ACQUIRER_URL=")} --deliveries deliveries.csv")
       == refusal("the --deliveries file is invalid: delivery_date: {problem}")
     expect Peers.requests.is_empty()
+  })
+}
+
+test "the deliveries are refused if two stray quotes would hide one" {
+  with_tool(() => {
+    write_file(
+      "d.csv",
+      "transaction_id,note,delivery_date\r\nt1,\"left outside,at sale\r\nt2,box is 15\",at sale\r\n",
+    )
+    expect screen("t1,13.1,2026-04-15\n", "--deliveries d.csv") == refusal(
+      "the --deliveries file is invalid: a quote may be stray, since several lines look like"
+        + " deliveries in the row that begins on line 2"
+    )
   })
 }
 
@@ -235,5 +271,14 @@ test "nothing is screened if the earlier report is invalid or can't be read" {
       "the --resume file is invalid: days: doesn't match the rejection's dates, on line 4"
     )
     expect Peers.requests.is_empty()
+  })
+}
+
+test "a time of midnight is refused in the earlier report, though the batch may have one" {
+  with_tool(() => {
+    write_file("r.csv", "{report_header}\nt1,13.1,2026-04-15 00:00:00,accepted,,,\n")
+    expect screen("t1,13.1,2026-04-15 00:00:00\n", "--resume r.csv") == refusal(
+      "the --resume file is invalid: filing_date: must be a date, such as 2026-01-02, on line 3"
+    )
   })
 }

@@ -1,8 +1,8 @@
 // Giving up on a server that stops answering.
-import server/scenarios { CommandResult, Peers, write_file }
+import server/scenarios { CommandResult, Peers, run_command, write_file }
 import ../main {
-  Server, answer, deliveries_header, end_answer, filings_of, report_header, requested_paths, screen,
-  with_tool,
+  Server, answer, batch_header, deliveries_header, end_answer, filings_of, report_header,
+  requested_paths, screen, with_tool,
 }
 
 with scenarios
@@ -37,6 +37,20 @@ test "after five timeouts in a row, the rest are held without a request" {
   })
 }
 
+test "a row that's filed in the future starts the count again, with no request" {
+  with_tool(() => {
+    answer("/transactions/h", :silent)
+    rows = filings_of("h1 h2 h3 h4") + "t1,13.1,2062-04-14\n" + filings_of("h5 h6 h7 h8 t2")
+    run = run_command("--rate 20", input: batch_header + rows)
+    expect ids_ending(run, no_response) == "h1 h2 h3 h4 h5 h6 h7 h8"
+    expect ids_ending(run, "held,,,filed in the future") == "t1"
+    expect ids_ending(run, "accepted,,,") == "t2"
+    expect not requested_paths().any(path => path.contains("t1"))
+    expect run.exit_code == 1
+    expect run.stderr.ends_with("screen-chargebacks: 8 of 10 held because a lookup failed\n")
+  })
+}
+
 // ## In a second pass
 
 test "a carried row leaves the count of timeouts alone, and is carried even after giving up" {
@@ -54,6 +68,31 @@ test "a carried row leaves the count of timeouts alone, and is carried even afte
     expect run.stdout == report_header + expected.join("")
     expect run.exit_code == 1
     expect run.stderr.ends_with("screen-chargebacks: 7 of 14 held because a lookup failed\n")
+  })
+}
+
+// Analysts have reports with these very words, so they have to be read as timeouts even if the
+// program comes to use others.
+const saved_timeouts = """
+  h5,13.1,2026-04-14,held,,,"can't get the rule: it wasn't sent, because its timeout, or the time for connecting and the TLS handshake (Network.connect_timeout), ran out first: timed_out"
+  h6,13.1,2026-04-14,held,,,can't get the authorization record: no response arrived in time
+  h7,13.1,2026-04-14,held,,,"can't get the delivery record: the response was incomplete, because the call's timeout (10 s by default) ran out"
+  """
+
+test "each kind of timeout is recognized in a saved report" {
+  with_tool(() => {
+    answer("/transactions/h", :silent)
+    write_file("report.csv", "{report_header}{saved_timeouts}\n")
+    rows = filings_of("h1 h2 h3 h4 h5 h6 h7 t1")
+    run = run_command("--rate 20 --resume report.csv", input: batch_header + rows)
+    expect ids_ending(run, no_response) == "h1 h2 h3 h4 h5 h6 h7"
+    for number in 1..=7 {
+      expect requested_paths().has("/transactions/h{number}/delivery")
+    }
+
+    expect ids_ending(run, "accepted,,,") == "t1"
+    expect run.exit_code == 1
+    expect run.stderr.ends_with("screen-chargebacks: 7 of 8 held because a lookup failed\n")
   })
 }
 
