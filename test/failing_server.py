@@ -1,24 +1,18 @@
 #!/usr/bin/env python3
 # Runs the built program against a real HTTP server that keeps its connections open and fails
 # lookups, and checks by the real clock that it never gets more than its rate.
-import http.server
 import json
-import os
-import subprocess
-import threading
-import time
 
-REPORT_HEADER = "transaction_id,reason_code,filing_date,decision,days,deadline,reason"
+from harness import BATCH_HEADER, DROPPED, REPORT_HEADER, requests, run_program, serve
+
 RULE = {"code": "13.1", "window_days": 30, "runs_from": "delivery"}
 DATES = {"transaction_date": "2026-02-01", "delivery_date": "2026-03-15"}
 FORBIDDEN = (403, "")
-DROPPED = None  # The request is read, and its connection is closed without an answer.
 
 # For each transaction that fails, the replies for whichever record is asked for first, and for the
 # other.
 faults = {}
 first_records = {}
-requests = []
 
 
 def reply_to(path):
@@ -31,26 +25,6 @@ def reply_to(path):
     return first if first_records.setdefault(transaction, record) == record else other
 
 
-class Acquirer(http.server.BaseHTTPRequestHandler):
-    protocol_version = "HTTP/1.1"
-    disable_nagle_algorithm = True
-
-    def do_GET(self):
-        requests.append((time.monotonic(), self.path))
-        reply = reply_to(self.path)
-        if reply is DROPPED:
-            self.close_connection = True
-            return
-        status, body = reply
-        self.send_response(status)
-        self.send_header("Content-Length", str(len(body)))
-        self.end_headers()
-        self.wfile.write(body.encode())
-
-    def log_message(self, *_):
-        pass
-
-
 def start_case(failing, first, other):
     faults.clear()
     faults.update({transaction: (first, other) for transaction in failing})
@@ -61,15 +35,10 @@ def screen(ids, rate):
     """Returns the exit code, and each row of the report from its decision on."""
     first_records.clear()
     filings = [f"{transaction},13.1,2026-04-14" for transaction in ids]
-    run = subprocess.run(
-        [os.environ["PROGRAM"], "--rate", str(rate)],
-        env={**os.environ, "ACQUIRER_URL": f"http://127.0.0.1:{server.server_port}"},
-        input="\n".join(["transaction_id,reason_code,filing_date", *filings]),
-        capture_output=True, text=True,
-    )
-    header, *rows = run.stdout.splitlines()
+    batch = "\n".join([BATCH_HEADER, *filings])
+    exit_code, (header, *rows) = run_program(batch, "--rate", str(rate))
     assert header == REPORT_HEADER and len(rows) <= len(filings)
-    return run.returncode, [row.removeprefix(f"{filing},") for filing, row in zip(filings, rows)]
+    return exit_code, [row.removeprefix(f"{filing},") for filing, row in zip(filings, rows)]
 
 
 def held_for_403(ids):
@@ -85,8 +54,7 @@ def check_rate(rate):
         assert later - earlier >= 1, f"{rate + 1} requests in {later - earlier:.3f} s"
 
 
-server = http.server.ThreadingHTTPServer(("127.0.0.1", int(os.environ["PORT"])), Acquirer)
-threading.Thread(target=server.serve_forever, daemon=True).start()
+serve(reply_to)
 
 # One record is forbidden, and the other is still asked for, but every request for it is dropped.
 ids = ["t1", "t2", "t3"]

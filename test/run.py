@@ -4,18 +4,14 @@
 import collections
 import csv
 import datetime
-import http.server
 import json
-import os
 import random
-import subprocess
 import sys
-import threading
 import time
 
-RULES = {"10.4": (120, "transaction"), "13.1": (30, "delivery"), "12.6": (0, "transaction")}
-REPORT_HEADER = "transaction_id,reason_code,filing_date,decision,days,deadline,reason"
-requests = []
+from harness import BATCH_HEADER, REPORT_HEADER, requests, run_program, serve
+
+RULES = {"11.3": (120, "transaction"), "13.1": (30, "delivery"), "12.6": (0, "transaction")}
 
 
 def days(count):
@@ -45,21 +41,9 @@ def answer(path):
     return delivered and {"transaction_id": parts[1], "delivery_date": str(delivered)}
 
 
-class Acquirer(http.server.BaseHTTPRequestHandler):
-    protocol_version = "HTTP/1.1"
-    disable_nagle_algorithm = True
-
-    def do_GET(self):
-        requests.append((time.monotonic(), self.path))
-        found = answer(self.path)
-        body = json.dumps(found).encode()
-        self.send_response(200 if found else 404)
-        self.send_header("Content-Length", str(len(body)))
-        self.end_headers()
-        self.wfile.write(body)
-
-    def log_message(self, *_):
-        pass
+def reply_to(path):
+    found = answer(path)
+    return 200 if found else 404, json.dumps(found)
 
 
 def make_case(rng, transaction_count):
@@ -83,15 +67,12 @@ def make_case(rng, transaction_count):
 def report_on(cases, *options, kept=()):
     """Screens the chargebacks that the cases begin with, and returns the report's rows. A case's
     cells after its seventh go in the batch's columns that `kept` names."""
-    batch = ",".join(["transaction_id,reason_code,filing_date", *kept]) + "\n"
+    batch = ",".join([BATCH_HEADER, *kept]) + "\n"
     batch += "".join(",".join(case[:3] + case[7:]) + "\n" for case in cases)
     requests.clear()
-    run = subprocess.run(
-        [os.environ["PROGRAM"], *options, *(f"--keep={name}" for name in kept)],
-        env={**os.environ, "ACQUIRER_URL": f"http://127.0.0.1:{server.server_port}"},
-        input=batch, stdout=subprocess.PIPE, text=True, check=True,
-    )
-    return list(csv.reader(run.stdout.splitlines()[1:]))
+    exit_code, lines = run_program(batch, *options, *(f"--keep={name}" for name in kept))
+    assert exit_code == 0
+    return list(csv.reader(lines[1:]))
 
 
 def write_csv(name, header, rows):
@@ -105,8 +86,7 @@ def screen(count, *options):
     assert [row[:6] for row in report_on(cases, *options)] == cases
 
 
-server = http.server.ThreadingHTTPServer(("127.0.0.1", int(os.environ["PORT"])), Acquirer)
-threading.Thread(target=server.serve_forever, daemon=True).start()
+serve(reply_to)
 
 # With room in the cache, nothing is fetched twice.
 screen(int(sys.argv[1]) if len(sys.argv) > 1 else 3000, "--rate", "100000")
