@@ -6,6 +6,7 @@ import rate_limit
 import tasks
 import time { Date }
 import web
+import ./lookup_failures { LookupFailure }
 import ./verdicts { Records, Rule }
 
 pub type Acquirer { api: web.Client }
@@ -25,10 +26,6 @@ pub fn Rate.gap(self) -> Period {
 
   @period.micros().ceil_div(@requests) * 1us
 }
-
-// After `:unauthorized`, no other lookup would work either. The rest concern one lookup, and say
-// what went wrong. `:not_sent` means that it was canceled while it waited for its first turn.
-pub type LookupFailure = timed_out(Text) | no_answer(Text) | not_sent(Text) | unauthorized
 
 data Authorization is Json { transaction_id: Text, transaction_date: Date }
 data Delivery is Json { transaction_id: Text, delivery_date: Date }
@@ -178,41 +175,13 @@ fn Acquirer.delivery_date(self, id: Str) -> Date? {
 // Only a 404 means that there's no such thing. `subject` names it in a failure's message.
 fn Acquirer.fetch<T: Json + Owned>(self, subject: Str, path: Url) -> T? {
   if not path.is_valid() {
-    fail LookupFailure.no_answer("can't get the {subject}: a URL can't hold this id or code")
+    message = lookup_failures.message_for(subject, "a URL can't hold this id or code")
+    fail LookupFailure.no_answer(message)
   }
 
   @api.get_json<T>(path) catch e {
     if e.source is :peer and e.code == "404" { return none }
     if e.source is :peer and e.code == "401" { fail LookupFailure.unauthorized }
-
-    message = "can't get the {subject}: {e.operator_message()}"
-    if is_timeout(e) { fail LookupFailure.timed_out(message) }
-    if e.code == "no_turn" { fail LookupFailure.not_sent(message) }
-    fail LookupFailure.no_answer(message)
+    fail lookup_failures.of_error(subject, e)
   }
-}
-
-// The client has a different error for each wait that may time out: for a connection, for the
-// response, and for the rest of its body. Only its words tell the last from a broken connection.
-fn is_timeout(e: error.Error) -> Bool {
-  e.code == "timed_out"
-    or e.cause is :timed_out
-    or e.operator_message().ends_with("{web.Truncation.timed_out.reason()}")
-}
-
-// Whether this is the message of a lookup that `:timed_out`, which is all that a report has of it.
-pub fn is_timeout_message(message: Str) -> Bool {
-  (subject, some(cause)) = message.cut_text(": ") else return false
-  subject.starts_with("can't get the ") and timeout_causes.has(cause)
-}
-
-const timeout_causes: List<Text> = [
-  words_for(:not_sent(:timed_out)),
-  words_for(:timed_out),
-  words_for(:truncated(200, :timed_out)),
-]
-
-fn words_for(take outcome: web.SendResult) -> Text {
-  _ = outcome.require_success(web.Request {}) catch e { return e.operator_message() }
-  panic("a timeout isn't a success")
 }

@@ -2,8 +2,8 @@
 // timed out.
 import csv
 import time { Date }
-import ./acquirer
 import ./kept_columns
+import ./lookup_failures
 import ./report
 import ./spreadsheet
 import ./verdicts { Chargeback, Lateness, ReasonCode, TransactionId, Verdict, WindowStart }
@@ -156,7 +156,7 @@ fn read_row(row: [Text], column_count: Int) -> Row {
   [id, code, filed, decision, days, deadline, reason] = cells else panic("there are seven headings")
   filing_date = Date.parse(filed) else fail Problem.filing_date
   if decision == "held" {
-    if not acquirer.is_timeout_message(reason) { return :held_otherwise }
+    if not lookup_failures.is_timeout(reason) { return :held_otherwise }
     return :timed_out(TimedOut { id, code, filing_date })
   }
 

@@ -1,11 +1,11 @@
 import client
 import fake_net
 import test_peers { Step }
-import ./acquirer { LookupFailure }
 import ./fake_acquirer {
   Answer, busy_reply, delayed, first_replies, healthy_reply, no_reply, open_reply, raw_reply, reply,
   serve,
 }
+import ./lookup_failures { LookupFailure }
 
 with fake_net, Http = client.new_pool(quiet: true)
 
@@ -61,6 +61,12 @@ test "requests that arrive together at the end of a run don't put the next run o
 test "with a quick server, requests are only a tenth slower than the rate" {
   times = arrivals(10, [20], [])
   for i in 10..times.size { expect times[i] - times[i - 10] <= 1120 }
+}
+
+test "waiting for a turn is never a timeout, even at the lowest rate" {
+  rate = Rate { requests: 1, period: 366 * 24h }
+  exchange = serve(healthy_reply, () => run_on(rate, ["t1", "t2"]), time_limit: 10 * rate.period)
+  expect exchange.result.is_empty() and exchange.requests.size == 4
 }
 
 // The first request spends 1.75 s in a gateway's queue, and only then reaches the server.
