@@ -1,5 +1,5 @@
 // Reads an earlier run's report, for the decisions that can be carried over and the rows that
-// timed out.
+// timed out. Its chargebacks have their ids and codes as the report printed them.
 import csv
 import time { Date }
 import ./kept_columns
@@ -8,7 +8,7 @@ import ./report
 import ./spreadsheet
 import ./verdicts { Chargeback, Lateness, ReasonCode, TransactionId, Verdict, WindowStart }
 
-// An accepted or rejected row. Its id and code are as the report has them.
+// An accepted or rejected row.
 type Decided { chargeback: Chargeback, verdict: Verdict }
   claim is_possible(@chargeback, @verdict)
 
@@ -23,29 +23,26 @@ spec fn is_possible(chargeback: Chargeback, verdict: Verdict) -> Bool {
   }
 }
 
-// A row that's held for a timeout. Its id and code are as the report has them, and may be blank.
-data TimedOut { id: Text, code: Text, filing_date: Date }
-
-type Row = decided(Decided) | timed_out(TimedOut) | held_otherwise
+type Row = decided(Decided) | timed_out(Chargeback) | held_otherwise
 
 // A chargeback's verdict is none if it has decisions, but they can't be carried over.
-pub type Decisions { by_chargeback: Map<Chargeback, Verdict?>, timeouts: Set<TimedOut> }
+pub type EarlierReport { decisions: Map<Chargeback, Verdict?>, timeouts: Set<Chargeback> }
   // **No harm.** Nothing that's carried over is a hold, rests on a supplied date or has impossible
   // figures.
   claim every chargeback: Chargeback {
-    if @by_chargeback.get(chargeback) is some(some(verdict)) {
+    if @decisions.get(chargeback) is some(some(verdict)) {
       is_possible(chargeback, verdict) and verdict is :accepted(none) | :rejected(_, none)
     }
   }
 
-pub fn Decisions.empty() -> Decisions {
+pub fn EarlierReport.empty() -> EarlierReport {
   claim every chargeback: Chargeback { result.verdict_on(chargeback) is none }
   claim result.has_no_timeouts()
 
-  Decisions { by_chargeback: Map(), timeouts: Set() }
+  EarlierReport { decisions: Map(), timeouts: Set() }
 }
 
-fn Decisions.of(rows: [Decided], take timeouts: Set<TimedOut>) -> Decisions {
+fn EarlierReport.of(rows: [Decided], take timeouts: Set<Chargeback>) -> EarlierReport {
   // **No mix-ups.** A verdict comes from a row for that very chargeback.
   claim every chargeback: Chargeback {
     if result.verdict_on(chargeback) is not none { rows.any(row => row.chargeback == chargeback) }
@@ -58,32 +55,34 @@ fn Decisions.of(rows: [Decided], take timeouts: Set<TimedOut>) -> Decisions {
     }
   }
 
-  var by_chargeback = Map<Chargeback, Verdict?>()
+  var decisions = Map<Chargeback, Verdict?>()
   for row in rows {
-    agrees = if by_chargeback.get(row.chargeback) is some(earlier) {
+    agrees = if decisions.get(row.chargeback) is some(earlier) {
       earlier == row.verdict
     } else {
       true
     }
 
-    by_chargeback[row.chargeback] = if agrees and row.can_be_carried() { row.verdict } else { none }
+    decisions[row.chargeback] = if agrees and row.can_be_carried() { row.verdict } else { none }
   }
 
-  Decisions { by_chargeback, timeouts }
+  EarlierReport { decisions, timeouts }
 }
 
 // Returns the decision to carry over, or none if the chargeback has to be screened.
-pub fn Decisions.verdict_on(self, chargeback: Chargeback) -> Verdict? {
-  try @by_chargeback.get(chargeback)
+pub fn EarlierReport.verdict_on(self, chargeback: Chargeback) -> Verdict? {
+  try @decisions.get(chargeback)
 }
 
-pub spec fn Decisions.has_no_timeouts(self) -> Bool { @timeouts.is_empty() }
+pub spec fn EarlierReport.has_no_timeouts(self) -> Bool { @timeouts.is_empty() }
 
 // Whether the report holds this chargeback for a timeout. Ids that it prints alike can't be told
 // apart, but no decision rests on this.
-pub fn Decisions.has_timeout(self, chargeback: Chargeback) -> Bool {
+pub fn EarlierReport.has_timeout(self, chargeback: Chargeback) -> Bool {
   printed = cells_of(report.line([chargeback.transaction_id, chargeback.reason_code]))
-  @timeouts.has(TimedOut { id: printed[0], code: printed[1], filing_date: chargeback.filing_date })
+  as_printed = chargeback_of(printed[0], printed[1], chargeback.filing_date)
+    else panic("an id or a code is never printed blank")
+  @timeouts.has(as_printed)
 }
 
 // The analyst may have corrected a supplied date since, or taken it back.
@@ -115,7 +114,7 @@ pub InvalidRow is Shown {
   fn text(self) -> Text { "{@message}, on line {@line}" }
 }
 
-pub fn parse(bytes: [u8]) -> Decisions {
+pub fn parse(bytes: [u8]) -> EarlierReport {
   // A run that was stopped may have left part of a row, and even part of a character.
   whole_lines = if bytes.find_last('\n') is some(at) { bytes[..at + 1] } else { bytes[..0] }
   var reader = csv.reader(spreadsheet.text_of(whole_lines), ',')
@@ -124,7 +123,7 @@ pub fn parse(bytes: [u8]) -> Decisions {
   }
 
   column_count = reader.row.size
-  var rows = List<Decided>(), timeouts = Set<TimedOut>()
+  var rows = List<Decided>(), timeouts = Set<Chargeback>()
   while reader.next() {
     row = read_row(reader.row, column_count) catch problem {
       fail InvalidRow { line: reader.line, message: problem.message }
@@ -132,12 +131,12 @@ pub fn parse(bytes: [u8]) -> Decisions {
 
     match take row {
       :decided(decided) => rows.push(decided)
-      :timed_out(timed_out) => _ = timeouts.add(timed_out)
+      :timed_out(chargeback) => _ = timeouts.add(chargeback)
       :held_otherwise => {}
     }
   }
 
-  Decisions.of(rows, timeouts)
+  EarlierReport.of(rows, timeouts)
 }
 
 // The earlier run may have kept any columns. Two of their names may even have been printed alike.
@@ -157,14 +156,14 @@ fn read_row(row: [Text], column_count: Int) -> Row {
   filing_date = Date.parse(filed) else fail Problem.filing_date
   if decision == "held" {
     if not lookup_failures.is_timeout(reason) { return :held_otherwise }
-    return :timed_out(TimedOut { id, code, filing_date })
+
+    // A held row may have a blank id or code, but then it's for no chargeback.
+    return :timed_out(chargeback_of(id, code, filing_date) else return :held_otherwise)
   }
 
   if decision != "accepted" and decision != "rejected" { fail Problem.unknown_decision }
 
-  transaction_id = TransactionId.of(id) else fail Problem.wrong_form
-  reason_code = ReasonCode.of(code) else fail Problem.wrong_form
-  chargeback = Chargeback { transaction_id, reason_code, filing_date }
+  chargeback = chargeback_of(id, code, filing_date) else fail Problem.wrong_form
   verdict = read_verdict(decision, days, deadline, reason) else fail Problem.wrong_form
   if not is_printed_as(chargeback, verdict, cells) { fail Problem.wrong_form }
 
@@ -174,6 +173,13 @@ fn read_row(row: [Text], column_count: Int) -> Row {
   }
 
   :decided(Decided { chargeback, verdict })
+}
+
+// Returns none if the id or the code is blank.
+fn chargeback_of(id: Text, code: Text, filing_date: Date) -> Chargeback? {
+  transaction_id = try TransactionId.of(id)
+  reason_code = try ReasonCode.of(code)
+  Chargeback { transaction_id, reason_code, filing_date }
 }
 
 // This only picks out the figures. `is_printed_as` checks all that's around them.

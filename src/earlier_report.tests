@@ -7,8 +7,8 @@ const held = "t1,13.1,2026-04-15,held,,,no delivery record\n"
 
 // Returns the row that's carried over, or "screened", or why the report is invalid.
 fn outcome(bytes: [u8], chargeback: Chargeback = filing()) -> Text {
-  decisions = parse(bytes) catch e { return "{e}" }
-  verdict = decisions.verdict_on(chargeback) else return "screened"
+  earlier = parse(bytes) catch e { return "{e}" }
+  verdict = earlier.verdict_on(chargeback) else return "screened"
   report.row(chargeback, verdict)
 }
 
@@ -154,10 +154,10 @@ const timeout = "can't get the delivery record: no response arrived in time"
 
 test "a timeout is only for exactly its id, code and filing date, whatever rows are beside it" {
   row = held.replace("no delivery record", timeout)
-  decisions = parse(header + each(row, held + row + held, accepted + row + rejected))
-  expect decisions.has_timeout(filing())
+  earlier = parse(header + each(row, held + row + held, accepted + row + rejected))
+  expect earlier.has_timeout(filing())
   other = each(filing(id: "T1"), filing(code: "13.10"), filing(filed: day("2026-04-14")))
-  expect not decisions.has_timeout(other)
+  expect not earlier.has_timeout(other)
 }
 
 test "only the reason says whether a row timed out" {
@@ -192,8 +192,9 @@ test "the program's own row is valid, and is carried over only for the id and co
   check_own_row(filing(code: cell))
 }
 
-test "the same holds of every id of three awkward characters" {
+test "the same holds of every id of one or three awkward characters" {
   for first in Awkward.all {
+    check_own_row(filing(id: first.text))
     for second in Awkward.all {
       for third in Awkward.all { check_own_row(filing(id: spell([first, second, third]))) }
     }

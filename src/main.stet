@@ -14,7 +14,7 @@ import web
 import ./acquirer { Acquirer }
 import ./batch
 import ./deliveries { Deliveries }
-import ./earlier_report { Decisions }
+import ./earlier_report { EarlierReport }
 import ./kept_columns { Column }
 import ./lookup_cache { LookupCache }
 import ./pacing
@@ -92,8 +92,8 @@ fn read_deliveries(file: cli.File?, today: Date) -> Deliveries {
   }
 }
 
-fn read_earlier_report(file: cli.File?) -> Decisions {
-  named = file else return Decisions.empty()
+fn read_earlier_report(file: cli.File?) -> EarlierReport {
+  named = file else return EarlierReport.empty()
   bytes = io.read(named.path()) catch e { fail Failure.not_started("--resume: {e}") }
   earlier_report.parse(bytes) catch e {
     fail Failure.not_started("the --resume file is invalid: {e}")

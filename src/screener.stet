@@ -3,7 +3,7 @@
 import time { Date }
 import ./acquirer { Acquirer }
 import ./deliveries { Deliveries }
-import ./earlier_report { Decisions }
+import ./earlier_report { EarlierReport }
 import ./lookup_cache { LookupCache, RuleAnswer }
 import ./verdicts { Chargeback, Records, Rule, Verdict, is_after_tomorrow }
 
@@ -18,7 +18,7 @@ pub type Screener {
   repeated_ids: Set<Text>,
   pub readonly today: Date,
   pub readonly supplied: Deliveries,
-  pub readonly earlier: Decisions,
+  pub readonly earlier: EarlierReport,
   timeouts_in_a_row: Int = 0,
 }
   claim every method {
@@ -39,7 +39,7 @@ pub fn Screener.new(
   cache_bytes: Size,
   today: Date,
   take supplied: Deliveries,
-  take earlier: Decisions,
+  take earlier: EarlierReport,
 ) -> Screener {
   claim result.cache_limit() == cache_bytes and result.today == today
   claim result.timeouts_in_a_row == 0
