@@ -115,41 +115,63 @@ pub fn Acquirer.records(self, id: Str) -> Records {
     () => outcome_of(() => @transaction_date(id)),
     () => outcome_of(() => @delivery_date(id)),
   )
-  first_failure = match (authorization, delivery) {
-    (:answered(transaction_date), :answered(delivery_date)) => {
-      return Records { transaction_id: id, transaction_date, delivery_date }
-    }
-    (:failed(:unauthorized, _), _) | (_, :failed(:unauthorized, _)) => {
-      fail LookupFailure.unauthorized
-    }
-    (:failed(failure, is_first), :failed(other, _)) => if is_first { failure } else { other }
-    (:failed(failure, _), _) | (_, :failed(failure, _)) => failure
-  }
-
-  // A record that wasn't asked for still gets one try, or the rate would decide if a 401 is seen.
-  once = Acquirer { api: web.Client { ..@api, retry: none } }
-  {
-    if authorization is :failed(:not_sent(_), _) { _ = once.transaction_date(id) }
-    if delivery is :failed(:not_sent(_), _) { _ = once.delivery_date(id) }
-  } catch failure {
-    if failure is :unauthorized { fail failure }
-  }
-
-  fail first_failure
+  (:answered(transaction_date), :answered(delivery_date)) =
+    (authorization, delivery) else fail @follow_up_failure(id, authorization, delivery)
+  Records { transaction_id: id, transaction_date, delivery_date }
 }
 
-type Outcome = answered(Date?) | failed(LookupFailure, is_first: Bool)
+// How the lookup of one record ended. `:failed_second` means that the other had failed already.
+type Outcome = answered(Date?) | failed(LookupFailure) | failed_second(LookupFailure)
 
 // Runs one side of a `tasks.all`. A failure cancels the other side, as usual, but it's returned,
 // since `all` would keep only the first.
 fn outcome_of(look_up: fn() -> Date? fails LookupFailure) -> Outcome {
   date = look_up() catch failure {
-    is_first = not tasks.is_canceled()
+    if tasks.is_canceled() { return :failed_second(failure) }
+
     tasks.cancel_siblings()
-    return :failed(failure, is_first)
+    return :failed(failure)
   }
 
   :answered(date)
+}
+
+fn Outcome.failure(self) -> LookupFailure? {
+  if self is :failed(failure) | :failed_second(failure) { failure } else { none }
+}
+
+// Once either record has failed, the chargeback can't be decided, so the other isn't retried. All
+// that still matters is whether it gets a 401, which outranks any other failure. So if it was still
+// waiting for its first turn, it gets a last try, or the rate would decide whether a 401 is seen.
+// Without a 401, the result is the failure that came first.
+fn Acquirer.follow_up_failure(
+  self,
+  id: Str,
+  authorization: Outcome,
+  delivery: Outcome,
+) -> LookupFailure {
+  once = @without_retries()
+  is_refused = match (authorization.failure(), delivery.failure()) {
+    (some(:unauthorized), _) | (_, some(:unauthorized)) => true
+    (some(:not_sent(_)), _) => is_refused_on_last_try(() => once.transaction_date(id))
+    (_, some(:not_sent(_))) => is_refused_on_last_try(() => once.delivery_date(id))
+    else => false
+  }
+
+  if is_refused { return :unauthorized }
+  if authorization is :failed(first) { return first }
+  delivery.failure() else authorization.failure() else panic("one of them failed")
+}
+
+// A kept connection may have been closed just as it was reused, which says nothing about the token.
+// So a last try that's dropped is sent once more, in its turn like any other request.
+fn is_refused_on_last_try(look_up: fn() -> Date? fails LookupFailure) -> Bool {
+  _ = (look_up() catch :dropped(_) { look_up() }) catch failure { return failure is :unauthorized }
+  false
+}
+
+fn Acquirer.without_retries(self) -> Acquirer {
+  Acquirer { api: web.Client { ..@api, retry: none } }
 }
 
 // Each record names its transaction. That's checked, because a server or a proxy may take two

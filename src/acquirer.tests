@@ -15,7 +15,7 @@ fn connect() -> Acquirer {
 
 fn failure_text(failure: LookupFailure) -> Text {
   match failure {
-    :timed_out(message) | :no_answer(message) | :not_sent(message) => message
+    :timed_out(message) | :not_sent(message) | :dropped(message) | :no_answer(message) => message
     :unauthorized => "unauthorized"
   }
 }

@@ -2,15 +2,21 @@
 import error
 import web
 
-// After `:unauthorized`, no other lookup would work either. The rest concern one lookup, and say
-// what went wrong. `:not_sent` means that it was canceled while it waited for its first turn.
-pub type LookupFailure = timed_out(Text) | no_answer(Text) | not_sent(Text) | unauthorized
+// All but the last concern one lookup, and have its message.
+pub type LookupFailure =
+  | timed_out(Text)
+  | not_sent(Text)   // It was canceled while it waited for its first turn.
+  | dropped(Text)    // Its connection was closed or reset before any of a response came.
+  | no_answer(Text)  // It failed in any other way.
+  | unauthorized     // The token was refused, so no other lookup would work either.
 
 // `subject` names what was asked for, such as "delivery record".
 pub fn of_error(subject: Str, e: error.Error) -> LookupFailure {
-  message = message_for(subject, e.operator_message())
+  cause = e.operator_message()
+  message = message_for(subject, cause)
   if is_timeout(message) { return :timed_out(message) }
   if e.code == "no_turn" { return :not_sent(message) }
+  if cause == dropped_cause { return :dropped(message) }
   :no_answer(message)
 }
 
@@ -34,7 +40,9 @@ const timeout_causes: List<Text> = [
   words_for(:truncated(200, :timed_out)),
 ]
 
-// Returns how the HTTP client describes this failure.
+const dropped_cause = words_for(:lost(:no_response))
+
+// Returns how the HTTP client describes this failure. Its errors differ in little but their words.
 fn words_for(take outcome: web.SendResult) -> Text {
   _ = outcome.require_success(web.Request {}) catch e { return e.operator_message() }
   panic("it isn't a success")

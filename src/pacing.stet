@@ -70,22 +70,33 @@ pub data PacedHttp {}
 
 pub PacedHttp is Http {
   fn send(self, url: Url, via: web.Route, request: web.Request) -> Http.send {
-    claim never uses Http except [send_in_turn]
+    // A request is sent once, and only while it's counted as under way.
+    claim before Http.send(_, _, _) {
+      last Recent.try_start returned :started and not Http.send called and not Recent.end called
+    }
+
+    claim after Recent.try_start(_) returned :started { Recent.end called }
+    claim never uses Http except [Http.send]
 
     // The pool is never left to send it again, which nothing would count.
     claim before Http.send(_, route, _) { route.is_retried }
 
-    // It adds no try to a call that has retries of its own.
-    claim Http.send.calls.size <= if via.is_retried { 1 } else { 2 }
+    // It adds no try to any call.
+    claim Http.send.calls.size <= 1
 
-    // Unless it's told that its caller retries, the pool sends a read again at once if a kept
-    // connection drops it. That's done here instead, so that the second request waits its turn.
-    counted = web.Route { ..via, is_retried: true }
-    answer = send_in_turn(url, counted, request)
-    if answer is :ok(:lost(:no_response)) and not via.is_retried and not request.is_write() {
-      return send_in_turn(url, counted, request)
+    while Recent.try_start(Clock.monotonic()) is :wait(delay) {
+      _ = tasks.sleep(delay)
+      if tasks.cancel_reason() is some(reason) { return :ok(:not_sent(:no_turn(reason))) }
     }
 
+    // Unless it's told that its caller retries, the pool sends a read again at once if a kept
+    // connection drops it. acquirer.stet makes every further try itself, so each one comes here.
+    counted = web.Route { ..via, is_retried: true }
+
+    // Canceling can't call a request back. So even if its answer is no longer needed, it runs until
+    // that comes or it times out, since it may yet arrive, or be answered with a Retry-After.
+    answer = tasks.uncanceled(forever, () => Http.send(url, counted, request))
+    Recent.end(Clock.monotonic())
     answer
   }
 
@@ -106,24 +117,4 @@ pub PacedHttp is Http {
     wait_until_sent,
     close_socket,
     wait_to_retry
-}
-
-fn send_in_turn(url: Url, via: web.Route, request: web.Request) -> Http.send {
-  // A request is sent once, and only while it's counted as under way.
-  claim before Http.send(_, _, _) {
-    last Recent.try_start returned :started and not Http.send called and not Recent.end called
-  }
-
-  claim after Recent.try_start(_) returned :started { Recent.end called }
-
-  while Recent.try_start(Clock.monotonic()) is :wait(delay) {
-    _ = tasks.sleep(delay)
-    if tasks.cancel_reason() is some(reason) { return :ok(:not_sent(:no_turn(reason))) }
-  }
-
-  // Canceling can't call a request back. So even if its answer is no longer needed, it runs until
-  // that comes or it times out, since it may yet arrive, or be answered with a Retry-After.
-  answer = tasks.uncanceled(forever, () => Http.send(url, via, request))
-  Recent.end(Clock.monotonic())
-  answer
 }

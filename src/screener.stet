@@ -199,7 +199,7 @@ pub fn Screener.screen(edit self, chargeback: Chargeback) -> Verdict {
         @timeouts_in_a_row = earlier_timeouts + if @earlier.has_timeout(chargeback) { 0 } else { 1 }
         :held(:lookup_failed(message))
       }
-      :no_answer(message) | :not_sent(message) => :held(:lookup_failed(message))
+      :not_sent(message) | :dropped(message) | :no_answer(message) => :held(:lookup_failed(message))
       :unauthorized => fail Unauthorized {}
     }
   }
