@@ -13,12 +13,7 @@ fn connect() -> Acquirer {
   at(fake_acquirer.url, ten_a_second) catch e { panic("the test's URL is valid: {e}") }
 }
 
-fn failure_text(failure: LookupFailure) -> Text {
-  match failure {
-    :timed_out(message) | :not_sent(message) | :dropped(message) | :no_answer(message) => message
-    :unauthorized => "unauthorized"
-  }
-}
+fn failure_text(failure: LookupFailure) -> Text { failure.message() else "unauthorized" }
 
 fn look_up_rule(code: Str) -> Text {
   found = connect().rule(code) catch e { return failure_text(e) }

@@ -10,6 +10,14 @@ pub type LookupFailure =
   | no_answer(Text)  // It failed in any other way.
   | unauthorized     // The token was refused, so no other lookup would work either.
 
+// Returns none for a refused token.
+pub fn LookupFailure.message(self) -> Text? {
+  match self {
+    :timed_out(message) | :not_sent(message) | :dropped(message) | :no_answer(message) => message
+    :unauthorized => none
+  }
+}
+
 // `subject` names what was asked for, such as "delivery record".
 pub fn of_error(subject: Str, e: error.Error) -> LookupFailure {
   cause = e.operator_message()

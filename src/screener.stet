@@ -183,26 +183,29 @@ pub fn Screener.screen(edit self, chargeback: Chargeback) -> Verdict {
     if @cache.has_records(records) { is_known_records(old @cache, records) }
   }
 
-  is_in_future = verdicts.is_in_future(chargeback.filing_date, @today)
-  if not is_in_future and @earlier.verdict_on(chargeback) is some(carried) { return carried }
-  if @timeouts_in_a_row >= max_timeouts_in_a_row {
-    return :held(if is_in_future { :filed_in_future } else { :not_looked_up })
+  has_given_up = @timeouts_in_a_row >= max_timeouts_in_a_row
+  if verdicts.is_in_future(chargeback.filing_date, @today) {
+    if not has_given_up { @timeouts_in_a_row = 0 }
+    return :held(:filed_in_future)
   }
 
-  earlier_timeouts = replace(edit @timeouts_in_a_row, 0)
-  if is_in_future { return :held(:filed_in_future) }
+  // These two leave the count as it is.
+  if @earlier.verdict_on(chargeback) is some(carried) { return carried }
+  if has_given_up { return :held(:not_looked_up) }
 
-  @look_up_and_judge(chargeback) catch failure {
-    match failure {
-      :timed_out(message) => {
-        // A row that always times out says nothing about the server.
-        @timeouts_in_a_row = earlier_timeouts + if @earlier.has_timeout(chargeback) { 0 } else { 1 }
-        :held(:lookup_failed(message))
-      }
-      :not_sent(message) | :dropped(message) | :no_answer(message) => :held(:lookup_failed(message))
-      :unauthorized => fail Unauthorized {}
+  verdict = @look_up_and_judge(chargeback) catch failure {
+    if failure is not :timed_out(_) {
+      @timeouts_in_a_row = 0
+    } else if not @earlier.has_timeout(chargeback) {
+      @timeouts_in_a_row += 1  // A row that always times out would say nothing about the server.
     }
+
+    message = failure.message() else fail Unauthorized {}
+    return :held(:lookup_failed(message))
   }
+
+  @timeouts_in_a_row = 0
+  verdict
 }
 
 fn Screener.look_up_and_judge(edit self, chargeback: Chargeback) -> Verdict {
