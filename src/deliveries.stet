@@ -26,7 +26,7 @@ pub fn parse(text: Str, today: Date) -> Deliveries {
   shape = spreadsheet.Shape { rows_name: "deliveries", date_column: "delivery_date", is_date }
   rows = spreadsheet.parse<Row>(text, shape)
   by_transaction(rows, today) catch e {
-    fail InvalidDate { line: spreadsheet.line_of<Row>(text, e.index), message: e.problem.message }
+    fail InvalidDate { line: spreadsheet.line_of(text, e.index), message: e.problem.message }
   }
 }
 

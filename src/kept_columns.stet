@@ -2,7 +2,6 @@
 // the chargebacks, so screening never sees them.
 import ./report
 import ./spreadsheet
-import ./verdicts { Chargeback }
 
 // It has a cell for each chargeback, in the batch's order.
 pub data Column { name: Text, cells: List<Text> }
@@ -57,7 +56,7 @@ pub fn read(text: Str, names: [Text]) -> List<Column> {
   headings = spreadsheet.headings(text)
   positions = names.map(name => position_of(name, headings))
   var columns = names.map(name => Column { name, cells: [] })
-  spreadsheet.each_row<Chargeback>(text, reader => {
+  spreadsheet.each_row(text, reader => {
     for i, position in positions {
       columns[i].cells.push(spreadsheet.without_padding(reader.row[position]))
     }

@@ -35,6 +35,34 @@ const options = csv.Options {
 
 const records = csv.RecordOptions { trim_cells: true }
 
+// Feeds a text to the CSV reader a line at a time, for what `csv.decode_with` doesn't tell: where
+// each row is, and how it's written.
+type LineFeed {
+  rest: Str?,
+  reader: csv.LineReader,
+  result: csv.LineResult = :need_input,
+  was_mid_row: Bool = false,
+}
+
+fn LineFeed.new(text: Str) -> LineFeed {
+  LineFeed { rest: text, reader: csv.named_line_reader_with(options) }
+}
+
+// Feeds the next line, or returns false if there's none.
+fn LineFeed.next(edit self) -> Bool {
+  (line, rest) = (@rest else return false).cut('\n')
+  @rest = rest
+  @was_mid_row = @reader.is_mid_row()
+  @result = @reader.add_line("{line}\n")
+  true
+}
+
+fn LineFeed.is_at_blank_row(self) -> Bool {
+  @result is :row and @reader.row.all(cell => without_padding(cell).is_empty())
+}
+
+fn LineFeed.has_ended_multiline_row(self) -> Bool { @was_mid_row and not @reader.is_mid_row() }
+
 // Fails at the first invalid row, so that a damaged file is mended before any of it is used.
 pub fn parse<T: csv.Csv + Owned>(text: Str, shape: Shape) -> List<T> {
   check_header(text, csv.column_names<T>())
@@ -65,8 +93,8 @@ fn is_filler(line: Str) -> Bool { line.bytes.all(byte => filler.has(byte)) }
 fn clear_blank_rows(text: Str) -> Text? {
   // **None left out.** Each line is kept as it is, unless it has nothing to read.
   claim if result is some(cleared) {
-    any kept_lines(lines) returned kept {
-      lines == text.split('\n').list() and cleared == kept.join("\n")
+    any empty_blank_rows(lines, _) returned emptied {
+      lines == text.split('\n').list() and cleared == emptied.join("\n")
     }
   }
 
@@ -74,10 +102,11 @@ fn clear_blank_rows(text: Str) -> Text? {
     return none
   }
 
-  kept_lines(text.split('\n').list()).join("\n")
+  empty_blank_rows(text.split('\n').list(), LineFeed(text)).join("\n")
 }
 
-fn kept_lines(lines: [Str]) -> List<Str> {
+// `feed` is at the start of the same lines. Testing `is_filler` too is what proves the claim.
+fn empty_blank_rows(lines: [Str], take feed: LineFeed) -> List<Str> {
   claim result.size == lines.size
   claim every i, line in lines {
     result[i] == line
@@ -85,31 +114,24 @@ fn kept_lines(lines: [Str]) -> List<Str> {
         and every byte in line.bytes { byte is ' ' | '\t' | ',' | '"' | '\r' })
   }
 
-  var reader = csv.named_line_reader_with(options)
   lines.map(line => {
-    is_blank = reader.add_line("{line}\n") is :row
-      and is_filler(line)
-      and reader.row.all(cell => without_padding(cell).is_empty())
+    is_blank = feed.next() and feed.is_at_blank_row() and is_filler(line)
     if is_blank { line[..0] } else { line }
   })
 }
 
 // Passes `visit` a reader at each of the rows that `parse` returned for this text, in order.
-pub fn each_row<T: csv.Csv + Owned>(text: Str, visit: fn(csv.LineReader)) {
-  var reader = csv.named_line_reader_with(options)
-  for line in text.split('\n') {
-    if reader.add_line("{line}\n") is not :row { continue }
-
-    // `parse` skipped this row, since all of its cells are blank.
-    _ = reader.decode<T>(records) catch _ { continue }
-    visit(reader)
+pub fn each_row(text: Str, visit: fn(csv.LineReader)) {
+  var feed = LineFeed(text)
+  while feed.next() {
+    if feed.result is :row and not feed.is_at_blank_row() { visit(feed.reader) }
   }
 }
 
 // Returns the line where a row begins, given its index in what `parse` returned for this text.
-pub fn line_of<T: csv.Csv + Owned>(text: Str, index: Int) -> Int {
+pub fn line_of(text: Str, index: Int) -> Int {
   var lines = List<Int>()
-  each_row<T>(text, reader => lines.push(reader.line))
+  each_row(text, reader => lines.push(reader.line))
   lines[index]
 }
 
@@ -125,16 +147,14 @@ pub fn headings(text: Str) -> List<Text> {
 }
 
 fn read_header(text: Str) -> csv.LineReader {
-  var reader = csv.named_line_reader_with(options)
-  for line in text.split('\n') {
-    if reader.add_line("{line}\n") is :invalid(kind) {
-      fail csv.ParseError { line: reader.error_line(), kind }
+  var feed = LineFeed(text)
+  while feed.reader.names.is_empty() and feed.next() {
+    if feed.result is :invalid(kind) {
+      fail csv.ParseError { line: feed.reader.error_line(), kind }
     }
-
-    if not reader.names.is_empty() { break }
   }
 
-  reader
+  take feed.reader
 }
 
 // Other columns may share a name. If two had one of ours, there'd be no telling which is meant.
@@ -150,12 +170,11 @@ fn check_header(text: Str, needed: [Text]) {
 // Two stray quotes make one cell of all that's between them. That's valid CSV, and real notes span
 // lines too, so it takes two lines that look like rows to tell them apart.
 fn find_stray_quote(text: Str, shape: Shape) -> StrayQuote? {
-  var reader = csv.named_line_reader_with(options)
-  for line in text.split('\n') {
-    spans_lines = reader.is_mid_row()
-    _ = reader.add_line("{line}\n")
-    if not spans_lines or reader.is_mid_row() { continue }
+  var feed = LineFeed(text)
+  while feed.next() {
+    if not feed.has_ended_multiline_row() { continue }
 
+    reader = feed.reader
     row = reader.raw_lines().utf8() else panic("whole lines of a text are UTF-8")
     lookalikes = row.split('\n').filter(part => looks_like_row(part, reader.names, shape))
     if lookalikes.size >= 2 {
