@@ -14,7 +14,12 @@ pub fn parse(text: Str) -> List<Chargeback> {
     }
   }
 
-  shape = spreadsheet.Shape { rows_name: "chargebacks", date_column: "filing_date", is_date }
+  shape = spreadsheet.Shape {
+    rows_name: "chargebacks",
+    date_column: "filing_date",
+    fits_column: is_date,
+  }
+
   spreadsheet.parse<Chargeback>(text, shape)
 }
 

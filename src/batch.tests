@@ -36,7 +36,7 @@ test "a batch with two filing dates for each row is refused" {
 
 test "no column that's needed may be repeated, however it's padded or quoted" {
   name = each("transaction_id", "reason_code", "filing_date")
-  heading = each("{name}", " {name}\t", " \"{name}\" ")
+  heading = each("{name}", " {name}\t", " \"{name}\" ", "\"{name}\n\"")
   expect summary("{each("", "\u{feff}")}{heading},{header}x,t1,13.1,2026-03-01\n")
     == "two columns have the same name, on line 1"
 }

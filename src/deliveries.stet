@@ -23,7 +23,12 @@ pub InvalidDate is Shown {
 
 // `today` is the date in UTC.
 pub fn parse(text: Str, today: Date) -> Deliveries {
-  shape = spreadsheet.Shape { rows_name: "deliveries", date_column: "delivery_date", is_date }
+  shape = spreadsheet.Shape {
+    rows_name: "deliveries",
+    date_column: "delivery_date",
+    fits_column: is_delivery,
+  }
+
   rows = spreadsheet.parse<Row>(text, shape)
   by_transaction(rows, today) catch e {
     fail InvalidDate { line: spreadsheet.line_of(text, e.index), message: e.problem.message }
@@ -61,4 +66,4 @@ fn read_delivery(cell: Str) -> SuppliedDelivery? {
   if cell == "at sale" { :at_sale } else { :on(try spreadsheet.read_date(cell)) }
 }
 
-fn is_date(cell: Str) -> Bool { read_delivery(cell) is not none }
+fn is_delivery(cell: Str) -> Bool { read_delivery(cell) is not none }

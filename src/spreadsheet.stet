@@ -14,9 +14,9 @@ pub StrayQuote is Shown {
   }
 }
 
-// How to tell a line that looks like a row: its cell in `date_column` passes `is_date`. Messages
-// call such lines `rows_name`.
-pub data Shape { rows_name: Str, date_column: Str, is_date: fn(Str) -> Bool }
+// How to tell a line that looks like a row: its cell in `date_column` passes `fits_column`.
+// Messages call such lines `rows_name`.
+pub data Shape { rows_name: Str, date_column: Str, fits_column: fn(Str) -> Bool }
 
 // Fails with the first line that isn't UTF-8.
 pub fn text_of(bytes: [u8]) -> Str {
@@ -157,11 +157,15 @@ fn read_header(text: Str) -> csv.LineReader {
   take feed.reader
 }
 
+// The two checks below look for a reason to refuse a file, so they ignore more than padding. A line
+// break in a heading's quotes can't be seen in a spreadsheet, and mustn't hide a doubtful column.
+fn passes_for(heading: Str, name: Str) -> Bool { heading.trim() == name }
+
 // Other columns may share a name. If two had one of ours, there'd be no telling which is meant.
 fn check_header(text: Str, needed: [Text]) {
   reader = read_header(text)
   for name in needed {
-    if reader.names.count(heading => heading.trim() == name) > 1 {
+    if reader.names.count(heading => passes_for(heading, name)) > 1 {
       fail csv.ParseError { line: reader.line, kind: :duplicate_column }
     }
   }
@@ -190,8 +194,8 @@ fn looks_like_row(line: Str, headings: [Text], shape: Shape) -> Bool {
   cells = line.split(',').list()
   if cells.size != headings.size { return false }
 
-  column = headings.find_where(heading => heading.trim() == shape.date_column) else return false
-  shape.is_date(cells[column].trim())
+  column = headings.find_where(heading => passes_for(heading, shape.date_column)) else return false
+  shape.fits_column(cells[column].trim())  // A raw line's last cell may still have its CR.
 }
 
 data Dated { date: Date }
