@@ -111,13 +111,16 @@ pub fn Acquirer.records(self, id: Str) -> Records {
 
   claim (fails :unauthorized) == was_token_refused()
 
-  (authorization, delivery) = tasks.all(
+  outcomes = tasks.all(
     () => outcome_of(() => @transaction_date(id)),
     () => outcome_of(() => @delivery_date(id)),
   )
-  (:answered(transaction_date), :answered(delivery_date)) =
-    (authorization, delivery) else fail @follow_up_failure(id, authorization, delivery)
-  Records { transaction_id: id, transaction_date, delivery_date }
+  match outcomes {
+    (:answered(transaction_date), :answered(delivery_date)) => {
+      Records { transaction_id: id, transaction_date, delivery_date }
+    }
+    (authorization, delivery) => fail @follow_up_failure(id, authorization, delivery)
+  }
 }
 
 // How the lookup of one record ended. `:failed_second` means that the other had failed already.

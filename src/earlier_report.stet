@@ -81,8 +81,7 @@ pub spec fn EarlierReport.has_no_timeouts(self) -> Bool { @timeouts.is_empty() }
 pub fn EarlierReport.has_timeout(self, chargeback: Chargeback) -> Bool {
   printed = cells_of(report.line([chargeback.transaction_id, chargeback.reason_code]))
   as_printed = chargeback_of(printed[0], printed[1], chargeback.filing_date)
-    else panic("an id or a code is never printed blank")
-  @timeouts.has(as_printed)
+  as_printed is some(key) and @timeouts.has(key)
 }
 
 // The analyst may have corrected a supplied date since, or taken it back.

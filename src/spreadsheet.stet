@@ -35,6 +35,11 @@ const options = csv.Options {
 
 const records = csv.RecordOptions { trim_cells: true }
 
+const padding = ascii_set(" \t")
+
+// Trims a cell or a heading as `parse` does.
+pub fn without_padding(cell: Str) -> Str { cell.trim_chars(padding) }
+
 // Feeds a text to the CSV reader a line at a time, for what `csv.decode_with` doesn't tell: where
 // each row is, and how it's written.
 type LineFeed {
@@ -93,28 +98,27 @@ fn is_filler(line: Str) -> Bool { line.bytes.all(byte => filler.has(byte)) }
 fn clear_blank_rows(text: Str) -> Text? {
   // **None left out.** Each line is kept as it is, unless it has nothing to read.
   claim if result is some(cleared) {
-    any empty_blank_rows(lines, _) returned emptied {
-      lines == text.split('\n').list() and cleared == emptied.join("\n")
-    }
+    any empty_blank_rows(whole) returned emptied { whole == text and cleared == emptied.join("\n") }
   }
 
   if not text.split('\n').any(line => is_filler(line) and line.find_in(padding) is not none) {
     return none
   }
 
-  empty_blank_rows(text.split('\n').list(), LineFeed(text)).join("\n")
+  empty_blank_rows(text).join("\n")
 }
 
-// `feed` is at the start of the same lines. Testing `is_filler` too is what proves the claim.
-fn empty_blank_rows(lines: [Str], take feed: LineFeed) -> List<Str> {
-  claim result.size == lines.size
-  claim every i, line in lines {
+// Returns the text's lines. Any blank row is filler, but the claim rests on testing that too.
+fn empty_blank_rows(text: Str) -> List<Str> {
+  claim result.size == text.split('\n').list().size
+  claim every i, line in text.split('\n').list() {
     result[i] == line
       or (result[i].is_empty()
         and every byte in line.bytes { byte is ' ' | '\t' | ',' | '"' | '\r' })
   }
 
-  lines.map(line => {
+  var feed = LineFeed(text)
+  text.split('\n').list().map(line => {
     is_blank = feed.next() and feed.is_at_blank_row() and is_filler(line)
     if is_blank { line[..0] } else { line }
   })
@@ -134,11 +138,6 @@ pub fn line_of(text: Str, index: Int) -> Int {
   each_row(text, reader => lines.push(reader.line))
   lines[index]
 }
-
-const padding = ascii_set(" \t")
-
-// Trims a cell or a heading as `parse` does.
-pub fn without_padding(cell: Str) -> Str { cell.trim_chars(padding) }
 
 // Returns the headings of a text that `parse` accepted.
 pub fn headings(text: Str) -> List<Text> {
