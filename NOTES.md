@@ -36,36 +36,52 @@ None.
 ### Decisions
 - The acquirer's dates are calendar dates, so it chooses the time zone.
 - Ids and codes are compared exactly, with their case and leading zeros.
-- A non-receipt chargeback that's filed before the goods arrived isn't late.
+- `filed in the future` comes before any other reason for holding, and `delivery is dated in the future`
+  after them all. Tomorrow is allowed because of time zones. A hold for a date isn't a failed lookup.
+- A non-receipt chargeback that's filed before the goods arrived isn't late. One that's in time from a
+  delivery before the transaction is accepted. Other codes ignore what the acquirer's delivery date is.
 - A chargeback whose code has no rule is held for that reason, and its records aren't fetched. Nor does a
   supplied date help one that has no authorization record.
+- A decision's mark for a supplied date follows its usual reason and `; `. A held row has none. One that's
+  filed before the transaction is held for that, even if its supplied date is before it too.
 
 ### The batch and the deliveries
 - One invalid row refuses the whole file before any request, and the message gives its line. Only the
   columns that are needed must have names of their own. A date may have a time of midnight.
 - Spaces and tabs around a cell or a heading are dropped, even inside its quotes. A line break there isn't.
-- An empty line is skipped. A line of spaces alone is a row with one cell, so it's refused. A blank row
-  above the header is taken for the header.
-- The rule on stray quotes covers the header too. If it applies to a later row that's invalid anyway, the
-  message is about the stray quote, unless that quote is never closed.
+- An empty line is skipped. So is a blank row, whose cells hold only spaces and tabs, quoted or not. It
+  needs as many cells as the header, so a line of spaces alone is refused. A blank row above the header is
+  taken for the header.
+- The rule on stray quotes covers the header too, and its message gives the line where the row begins. If
+  it applies to a later row that's invalid anyway, the message is about the stray quote, unless that quote
+  is never closed.
+- The deliveries are invalid if an id is blank or has two different values, or if a value is later than
+  tomorrow, or is neither a date nor `at sale`.
 - `at sale` is in lower case, and differs from every date, even the transaction's.
 
 ### The earlier report
+- It's invalid if it lacks this program's header, or a row has the wrong number of cells, an invalid filing
+  date or an unknown decision. It's also invalid if an accepted or rejected row isn't in the form that the
+  program prints, or a rejection's days or deadline don't fit its dates.
+- Its lines end in LF or CRLF, and a last row with neither is ignored, as cut short.
 - Spaces in its cells count, and its dates have to be written as 2026-03-15. Other quoting, blank lines and
   a byte-order mark are fine. A header with no line ending counts as missing.
-- Its header may go on with any names that `--keep` allows. Each row needs a cell for each of them, but
-  what's in those cells is ignored.
+- Its header may go on with any names that `--keep` allows, which needn't be this run's. Each row needs a
+  cell for each of them, but those are ignored, since kept cells always come from the batch.
 - An accepted or rejected row isn't in the program's form if its id or code is blank, or has a control
   character or an unmarked formula. Nor is a rejection whose deadline is before its start date.
-- A `'` that doesn't mark a formula, as in `O'Brien`, doesn't stop a row from being carried over.
+- A decision is carried over wherever it is in the report, unless the chargeback's decisions there differ,
+  or its id or code may stand for another. One may if it begins with `'`, has a `'` that marks a formula
+  further on, as in `a;'-b`, or contains U+FFFD. The `'` in `O'Brien` is no such mark.
 - A row timed out there if its reason is the program's own for any kind of timeout, which `not looked up`
   isn't. It needn't time out in the same way again. Ids that the report prints alike share their timeouts.
 
 ### Options and settings
 - A second `--deliveries` or `--resume` is refused before any file is read, even if it names the same file.
   If `--rate`, `--per` or `--cache-size` is repeated, its last value is used.
-- A `--keep` name that's blank, repeated or a usual heading is refused before the batch is read. One that
-  doesn't name exactly one column is only reported if the batch is valid. Spaces in a name count.
+- A `--keep` name that's blank, repeated or one of the report's seven usual headings is refused before the
+  batch is read. One that doesn't name exactly one column is only reported if the batch is valid. Case and
+  spaces in a name count. One that starts with a dash is joined to the option, as in `--keep=-fee`.
 - ACQUIRER_URL has to be set even if every row is carried over.
 - ACQUIRER_TOKEN is sent only over https, or to this machine.
 
@@ -87,9 +103,11 @@ None.
 - A row counts toward giving up if the reason that it's held for is a timeout: while connecting, or waiting
   for the response or the rest of its body. Any status is an answer, even a 408 or a 504, so it starts the
   count again. So does a row that needs no request, unless it's carried over. After giving up, the cache
-  isn't used either.
+  isn't used either, but decisions are still carried over, and future filings are held as such.
 - The cache lasts for one run. It keeps "no such rule or record" too, but never a failed lookup.
 
 ### The report
-- A cell that a spreadsheet would run as a formula gets a `'` in front, and a control character becomes
-  U+FFFD.
+- Ids, codes, kept cells and their names are written as text. One that a spreadsheet would run as a formula
+  gets a `'` in front, and a control character, such as a note's line break, becomes U+FFFD. A cell such as
+  `=1+1`, `-12.50` or an e-mail address puts all of its row's cells in quotes.
+- The exit code describes this run alone, whatever the earlier report holds.

@@ -1,0 +1,2 @@
+transaction_id,delivery_date
+t3,2026-11-10
